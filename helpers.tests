@@ -1,0 +1,23 @@
+// Helpers that the tests share. The models are written from the spec, and are slow on purpose.
+
+import ./mask { Cell, Mask }
+
+// Reads rows such as "#./##", where # is a cell of the mask.
+pub fn mask_of(drawing: Str) -> Mask {
+  rows = drawing.split('/').list()
+  Mask.of(rows[0].size, rows.size, cell => rows[cell.y][cell.x] == '#')
+}
+
+pub fn model_is_one_piece(cells: [Cell]) -> Bool {
+  var reached = copy cells.first_items(1)
+  while cells.first_where(cell => not reached.has(cell) and is_beside(cell, reached))
+      is some(next) {
+    reached.push(next)
+  }
+
+  cells.size > 0 and reached.size == cells.size
+}
+
+pub fn is_beside(cell: Cell, others: [Cell]) -> Bool {
+  others.any(other => (other.x - cell.x).abs() + (other.y - cell.y).abs() == 1)
+}

@@ -1,0 +1,101 @@
+// Finds the connected pieces of a mask. Cells are joined by their sides, and not by their corners.
+
+import ./mask { Cell, Mask }
+
+internal spec fn touches(a: Cell, b: Cell) -> Bool {
+  (a.x == b.x and (a.y == b.y + 1 or b.y == a.y + 1))
+    or (a.y == b.y and (a.x == b.x + 1 or b.x == a.x + 1))
+}
+
+// A mask is one piece if its cells can be laid down one by one, each touching an earlier one.
+internal spec fn is_one_piece(mask: Mask) -> Bool {
+  any order: List<Cell> { lists(order, mask) and is_laid_touching(order) }
+}
+
+spec fn lists(order: [Cell], mask: Mask) -> Bool {
+  every cell: Cell { mask.has(cell) == order.has(cell) }
+}
+
+spec fn is_laid_touching(order: [Cell]) -> Bool {
+  order.size > 0 and every i in 1..order.size {
+    any j in 0..i { touches(order[j], order[i]) }
+  }
+}
+
+// No other cell of the mask touches the piece.
+internal spec fn is_whole(piece: Mask, mask: Mask) -> Bool {
+  every a: Cell {
+    every b: Cell {
+      if piece.has(a) and mask.has(b) and touches(a, b) { piece.has(b) }
+    }
+  }
+}
+
+internal fn neighbors(cell: Cell) -> [Cell; 4] {
+  claim every other: Cell { result.has(other) == touches(cell, other) }
+
+  Cell { x, y } = cell
+  [Cell { x, y: y - 1 }, Cell { x: x - 1, y }, Cell { x: x + 1, y }, Cell { x, y: y + 1 }]
+}
+
+// Returns the piece of the mask that start is in.
+internal fn piece_at(mask: Mask, start: Cell) -> Mask {
+  require mask.has(start)
+  claim result.has(start) and result.is_within(mask) and result.is_sized_like(mask)
+  claim is_one_piece(result) and is_whole(result, mask)
+
+  var piece = Mask.blank(mask.width, mask.height)
+  _order = flood(mask, start, edit piece)
+  prove lists(_order, piece)
+  piece
+}
+
+// Lists the cells of each piece. The largest piece is first, and ties are in reading order.
+internal fn largest_first(mask: Mask) -> List<List<Cell>> {
+  var seen = Mask.blank(mask.width, mask.height), pieces = List<List<Cell>>()
+  for cell in mask.cells() {
+    if not seen.has(cell) { pieces.push(flood(mask, cell, edit seen)) }
+  }
+
+  pieces.sort_by(piece => -piece.size)
+  pieces
+}
+
+// Spreads from start over the cells that haven't been seen, and returns them, nearest first.
+fn flood(mask: Mask, start: Cell, edit seen: Mask) -> List<Cell> {
+  require mask.has(start)
+  claim seen.is_sized_like(old seen)
+  claim is_laid_touching(result) and result[0] == start
+  claim every cell in result { mask.has(cell) }
+  claim every cell: Cell { seen.has(cell) == ((old seen).has(cell) or result.has(cell)) }
+  claim every a in result {
+    every b: Cell {
+      if mask.has(b) and touches(a, b) { seen.has(b) }
+    }
+  }
+
+  var found: List<Cell> = [start], done = 0
+  seen.add(start)
+  while done < found.size {
+    invariant 0 <= done <= found.size and seen.is_sized_like(old seen)
+    invariant is_laid_touching(found) and found[0] == start
+    invariant every cell in found { mask.has(cell) }
+    invariant every cell: Cell { seen.has(cell) == ((old seen).has(cell) or found.has(cell)) }
+    invariant every i in 0..done {
+      every b: Cell {
+        if mask.has(b) and touches(found[i], b) { seen.has(b) }
+      }
+    }
+
+    for next in neighbors(found[done]) {
+      if mask.has(next) and not seen.has(next) {
+        seen.add(next)
+        found.push(next)
+      }
+    }
+
+    done += 1
+  }
+
+  found
+}
