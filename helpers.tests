@@ -1,6 +1,7 @@
 // Helpers that the tests share. The models are written from the spec, and are slow on purpose.
 
 import ./mask { Cell, Mask }
+import ./symmetry { Symmetry }
 
 // Reads rows such as "#./##", where # is a cell of the mask.
 pub fn mask_of(drawing: Str) -> Mask {
@@ -20,4 +21,18 @@ pub fn model_is_one_piece(cells: [Cell]) -> Bool {
 
 pub fn is_beside(cell: Cell, others: [Cell]) -> Bool {
   others.any(other => (other.x - cell.x).abs() + (other.y - cell.y).abs() == 1)
+}
+
+// Flips whole rows and columns, where the code works out each cell's position.
+pub fn model_has_symmetry(mask: Mask, kind: Symmetry) -> Bool {
+  rows = List.filled_by(mask.height, y => List.filled_by(mask.width, x => mask.has(Cell { x, y })))
+  columns = List.filled_by(mask.width, x => rows.map(row => row[x]))
+  rows == match kind {
+    :left_right => rows.map(row => row.reversed())
+    :top_bottom => rows.reversed()
+    :half_turn => rows.reversed().map(row => row.reversed())
+    :quarter_turn => columns.reversed()
+    :diagonal => columns
+    :antidiagonal => columns.reversed().map(column => column.reversed())
+  }
 }

@@ -32,6 +32,7 @@ internal fn Mask.has(self, cell: Cell) -> Bool {
 internal fn Mask.add(edit self, cell: Cell) {
   require 0 <= cell.x < @width and 0 <= cell.y < @height
   claim @is_sized_like(old self)
+  claim @room() == (old self).room() - if (old self).has(cell) { 0 } else { 1 }
   claim every other: Cell { @has(other) == (other == cell or (old self).has(other)) }
 
   @rows[cell.y][cell.x] = true
@@ -71,4 +72,13 @@ internal spec fn Mask.is_within(self, other: Mask) -> Bool {
 
 internal spec fn Mask.is_sized_like(self, other: Mask) -> Bool {
   @width == other.width and @height == other.height
+}
+
+// How many more cells could be added, which shows that a search ends.
+internal spec fn Mask.room(self) -> Int {
+  opaque
+
+  claim result >= 0
+
+  @rows.sum(row => row.count(is_set => not is_set))
 }

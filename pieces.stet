@@ -77,6 +77,7 @@ fn flood(mask: Mask, start: Cell, edit seen: Mask) -> List<Cell> {
   var found: List<Cell> = [start], done = 0
   seen.add(start)
   while done < found.size {
+    decreases seen.room() + found.size - done
     invariant 0 <= done <= found.size and seen.is_sized_like(old seen)
     invariant is_laid_touching(found) and found[0] == start
     invariant every cell in found { mask.has(cell) }
@@ -87,7 +88,10 @@ fn flood(mask: Mask, start: Cell, edit seen: Mask) -> List<Cell> {
       }
     }
 
+    spec total = seen.room() + found.size
     for next in neighbors(found[done]) {
+      invariant seen.room() + found.size == total
+
       if mask.has(next) and not seen.has(next) {
         seen.add(next)
         found.push(next)

@@ -1,0 +1,114 @@
+// The mirrors and turns that a body can be asked to look the same under.
+
+import ./mask { Cell, Mask }
+
+// diagonal mirrors in the line from the top left corner, and antidiagonal in the one from the top
+// right.
+pub table Symmetry | needs_square: Bool {
+  left_right       | false
+  top_bottom       | false
+  half_turn        | false
+  quarter_turn     | true
+  diagonal         | true
+  antidiagonal     | true
+}
+
+internal spec fn is_symmetric(mask: Mask, symmetries: [Symmetry]) -> Bool {
+  every symmetry in symmetries {
+    every cell: Cell {
+      if mask.has(cell) { mask.has(image(symmetry, cell, mask.width, mask.height)) }
+    }
+  }
+}
+
+// Returns where a symmetry takes a cell, on a grid of this size.
+internal fn image(symmetry: Symmetry, cell: Cell, width: Size, height: Size) -> Cell {
+  require 0 <= cell.x < width and 0 <= cell.y < height
+  claim never panics
+
+  Cell { x, y } = cell
+  from_right = width - 1 - x
+  from_bottom = height - 1 - y
+  match symmetry {
+    :left_right => Cell { x: from_right, y }
+    :top_bottom => Cell { x, y: from_bottom }
+    :half_turn => Cell { x: from_right, y: from_bottom }
+    :quarter_turn => Cell { x: from_bottom, y: x }
+    :diagonal => Cell { x: y, y: x }
+    :antidiagonal => Cell { x: from_bottom, y: from_right }
+  }
+}
+
+internal fn has_symmetries(mask: Mask, symmetries: [Symmetry]) -> Bool {
+  claim result == is_symmetric(mask, symmetries)
+
+  cells = mask.cells()
+  symmetries.all(
+    symmetry => cells.all(cell => mask.has(image(symmetry, cell, mask.width, mask.height)))
+  )
+}
+
+// Adds a cell and its twins, which are the cells that the symmetries take it to, alone or one after
+// another. A cell that's already in the mask is taken to have its twins.
+internal fn add_with_twins(edit mask: Mask, cell: Cell, symmetries: [Symmetry]) {
+  claim mask.has(cell) and (old mask).is_within(mask) and mask.is_sized_like(old mask)
+  claim every symmetry in symmetries {
+    every added: Cell {
+      if mask.has(added) and not (old mask).has(added) {
+        mask.has(image(symmetry, added, mask.width, mask.height))
+      }
+    }
+  }
+
+  // Only twins are added, so the mask stays inside any symmetric limit.
+  claim every limit: Mask {
+    if limit.is_sized_like(mask)
+        and is_symmetric(limit, symmetries)
+        and limit.has(cell)
+        and (old mask).is_within(limit) {
+      mask.is_within(limit)
+    }
+  }
+
+  claim mask.room() <= (old mask).room()
+  claim terminates
+  decreases mask.room()  // A cell has at most seven twins, so the recursion is shallow.
+
+  if mask.has(cell) { return }
+  mask.add(cell)
+  for at, symmetry in symmetries {
+    invariant mask.room() < (old mask).room()
+    invariant mask.has(cell) and (old mask).is_within(mask) and mask.is_sized_like(old mask)
+    invariant every done in symmetries[..at] {
+      mask.has(image(done, cell, mask.width, mask.height))
+    }
+
+    invariant every each in symmetries {
+      every added: Cell {
+        if added != cell and mask.has(added) and not (old mask).has(added) {
+          mask.has(image(each, added, mask.width, mask.height))
+        }
+      }
+    }
+
+    invariant every limit: Mask {
+      if limit.is_sized_like(mask)
+          and is_symmetric(limit, symmetries)
+          and limit.has(cell)
+          and (old mask).is_within(limit) {
+        mask.is_within(limit)
+      }
+    }
+
+    add_with_twins(edit mask, image(symmetry, cell, mask.width, mask.height), symmetries)
+  }
+}
+
+// Returns the smallest symmetric mask that has all of this one.
+internal fn with_twins(mask: Mask, symmetries: [Symmetry]) -> Mask {
+  claim mask.is_within(result) and result.is_sized_like(mask) and is_symmetric(result, symmetries)
+
+  var whole = Mask.blank(mask.width, mask.height)
+  for cell in mask.cells() { add_with_twins(edit whole, cell, symmetries) }
+  whole
+}
