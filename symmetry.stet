@@ -72,7 +72,7 @@ internal fn add_with_twins(edit mask: Mask, cell: Cell, symmetries: [Symmetry]) 
 
   claim mask.room() <= (old mask).room()
   claim terminates
-  decreases mask.room()  // A cell has at most seven twins, so the recursion is shallow.
+  decreases mask.room()
 
   if mask.has(cell) { return }
   mask.add(cell)
@@ -100,6 +100,7 @@ internal fn add_with_twins(edit mask: Mask, cell: Cell, symmetries: [Symmetry]) 
       }
     }
 
+    // allow(deep-input): each level adds a twin, and a cell has at most seven.
     add_with_twins(edit mask, image(symmetry, cell, mask.width, mask.height), symmetries)
   }
 }

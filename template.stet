@@ -1,0 +1,185 @@
+// Reads a template, and refuses one that no body could obey.
+
+import ./mask { Cell, Mask }
+import ./pieces { is_one_piece, largest_first, piece_at }
+import ./symmetry { Symmetry, add_with_twins, has_symmetries, image, is_symmetric, with_twins }
+
+internal type Presence = solid | optional | empty
+internal type Color = main | accent | detail
+internal data Mark { presence: Presence, color: Color = :main }
+
+table read_mark(letter: Char) -> Mark? {
+  '.'  => Mark { presence: :empty }
+  '#'  => Mark { presence: :solid }
+  '?'  => Mark { presence: :optional }
+  'A'  => Mark { presence: :solid, color: :accent }
+  'a'  => Mark { presence: :optional, color: :accent }
+  'D'  => Mark { presence: :solid, color: :detail }
+  'd'  => Mark { presence: :optional, color: :detail }
+  else => none
+}
+
+pub type TemplateError =
+  | uneven_row(Int)  // This is the y of the first row that isn't as long as the top one.
+  | unknown_mark(Cell)
+  | not_square(Symmetry)
+  | breaks_symmetry(Cell)  // This cell is solid, and a symmetry pairs it with an empty one.
+  | no_connected_body
+
+pub TemplateError is Shown {
+  fn text(self) -> Text {
+    match self {
+      :uneven_row(y) => "row {y + 1} isn't as long as the first"
+      :unknown_mark(cell) => "the mark at {place(cell)} isn't one of . # ? A a D d"
+      :not_square(kind) => "{kind.name} symmetry needs a square template"
+      :breaks_symmetry(cell) => "symmetry pairs the solid cell at {place(cell)} with an empty one"
+      :no_connected_body => "no connected body fits this template and its symmetries"
+    }
+  }
+}
+
+fn place(cell: Cell) -> Text { "row {cell.y + 1}, column {cell.x + 1}" }
+
+// A family of emblems. Every template has at least one body, so growing from it can't fail.
+pub type Template {
+  marks: List<List<Mark>>,
+  internal readonly symmetries: List<Symmetry>,
+  // The cells that every body has: those marked solid, and their twins.
+  internal readonly solid: Mask,
+  // The largest body, which has all the others inside it.
+  internal readonly fullest: Mask,
+  // One cell from each group of optional twins, so that a group is decided just once.
+  internal readonly choices: List<Cell>,
+}
+  claim @solid.is_sized_like(@fullest) and @solid.is_within(@fullest)
+  claim is_symmetric(@solid, @symmetries) and is_symmetric(@fullest, @symmetries)
+  claim is_one_piece(@fullest)
+  claim every cell in @choices { @fullest.has(cell) }
+  claim every cell: Cell {
+    if is_marked(@marks, cell, :solid) { @solid.has(cell) }
+  }
+  claim every cell: Cell {
+    if @fullest.has(cell) {
+      is_marked(@marks, cell, :solid) or is_marked(@marks, cell, :optional)
+    }
+  }
+
+// Reads a drawing that has a line for each row and a mark for each cell:
+//
+//               main  accent  detail
+//     solid      #      A       D
+//     optional   ?      a       d
+//     empty      .
+//
+// Draw the whole shape, and not just half of it. An optional cell follows a solid or empty cell
+// that a symmetry pairs it with.
+pub fn Template.parse(drawing: Str, symmetries: [Symmetry] = []) -> Template fails TemplateError {
+  claim if succeeds {
+    every kind in symmetries { result.symmetries.has(kind) }
+  }
+
+  marks = read_marks(drawing)
+  height = marks.size
+  width = marks.first()?.size else fail :no_connected_body
+  for kind in symmetries {
+    if kind.needs_square and width != height { fail :not_square(kind) }
+  }
+
+  // Order and repeats don't make a different template.
+  kinds = Symmetry.all.filter(kind => symmetries.has(kind))
+  drawn_solid = cells_marked(marks, width, :solid)
+  empty = with_twins(cells_marked(marks, width, :empty), kinds)
+  for cell in drawn_solid.cells() {
+    if empty.has(cell) { fail :breaks_symmetry(cell) }
+  }
+
+  solid = with_twins(drawn_solid, kinds)
+  allowed = Mask.of(width, height, cell => not empty.has(cell))
+  fullest = largest_body(allowed, solid, kinds) else fail :no_connected_body
+  choices = find_choices(fullest, solid, kinds)
+  Template { marks, symmetries: kinds, solid, fullest, choices }
+}
+
+// Whether a body is one piece that obeys the marks and the symmetries.
+internal spec fn Template.allows(self, body: Mask) -> Bool {
+  is_one_piece(body)
+    and is_symmetric(body, @symmetries)
+    and body.is_sized_like(@fullest)
+    and @solid.is_within(body)
+    and body.is_within(@fullest)
+}
+
+spec fn is_marked(marks: [List<Mark>], cell: Cell, presence: Presence) -> Bool {
+  0 <= cell.y < marks.size
+    and 0 <= cell.x < marks[cell.y].size
+    and marks[cell.y][cell.x].presence == presence
+}
+
+fn read_marks(drawing: Str) -> List<List<Mark>> fails TemplateError {
+  claim if succeeds {
+    every row in result { row.size == result[0].size }
+  }
+
+  var rows = List<List<Mark>>()
+  for y, line in drawing.trim_chars(line_breaks).lines() {
+    invariant every row in rows { row.size == rows[0].size }
+
+    var row = List<Mark>()
+    for x, letter in line.char_list() {
+      row.push(read_mark(letter) else fail :unknown_mark(Cell { x, y }))
+    }
+
+    if rows.first() is some(top) and top.size != row.size { fail :uneven_row(y) }
+    rows.push(row)
+  }
+
+  rows
+}
+
+const line_breaks = ascii_set("\r\n")
+
+fn cells_marked(marks: [List<Mark>], width: Size, presence: Presence) -> Mask {
+  require every row in marks { row.size == width }
+  claim result.width == width and result.height == marks.size
+  claim every cell: Cell { result.has(cell) == is_marked(marks, cell, presence) }
+
+  Mask.of(width, marks.size, cell => marks[cell.y][cell.x].presence == presence)
+}
+
+// Any body lies in one piece of the allowed cells, and that piece is then a body too.
+fn largest_body(allowed: Mask, solid: Mask, symmetries: [Symmetry]) -> Mask? {
+  claim if result is some(body) {
+    is_one_piece(body)
+      and is_symmetric(body, symmetries)
+      and body.is_sized_like(allowed)
+      and solid.is_within(body)
+      and body.is_within(allowed)
+  }
+
+  start = try (solid.cells().first() else cell_of_largest_symmetric_piece(allowed, symmetries))
+  piece = piece_at(allowed, start)
+  if has_symmetries(piece, symmetries) and piece.has_all(solid) { piece } else { none }
+}
+
+// A symmetry of the mask takes each piece to a whole piece, so one cell shows where that goes.
+fn cell_of_largest_symmetric_piece(mask: Mask, symmetries: [Symmetry]) -> Cell? {
+  for piece in largest_first(mask) {
+    cell = piece[0]
+    if symmetries.all(kind => piece.has(image(kind, cell, mask.width, mask.height))) { return cell }
+  }
+
+  none
+}
+
+fn find_choices(fullest: Mask, solid: Mask, symmetries: [Symmetry]) -> List<Cell> {
+  claim every cell in result { fullest.has(cell) }
+
+  var decided = copy solid, choices = List<Cell>()
+  for cell in fullest.cells() {
+    if decided.has(cell) { continue }
+    choices.push(cell)
+    add_with_twins(edit decided, cell, symmetries)
+  }
+
+  choices
+}
