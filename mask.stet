@@ -11,6 +11,8 @@ internal type Mask {
   claim @rows.size == @height
   claim every row in @rows { row.size == @width }
 
+pub Mask is Equal
+
 internal fn Mask.blank(width: Size, height: Size) -> Mask {
   claim result.width == width and result.height == height
   claim every cell: Cell { not result.has(cell) }

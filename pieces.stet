@@ -1,6 +1,7 @@
 // Finds the connected pieces of a mask. Cells are joined by their sides, and not by their corners.
 
 import ./mask { Cell, Mask }
+import ./symmetry { Symmetry, image, is_symmetric }
 
 internal spec fn touches(a: Cell, b: Cell) -> Bool {
   (a.x == b.x and (a.y == b.y + 1 or b.y == a.y + 1))
@@ -102,4 +103,47 @@ fn flood(mask: Mask, start: Cell, edit seen: Mask) -> List<Cell> {
   }
 
   found
+}
+
+// A piece of a symmetric mask is symmetric if it has the twins of any one of its cells.
+internal proof fn piece_is_symmetric(piece: Mask, mask: Mask, root: Cell, symmetries: [Symmetry]) {
+  require is_one_piece(piece) and is_whole(piece, mask)
+  require piece.is_within(mask) and piece.is_sized_like(mask) and is_symmetric(mask, symmetries)
+  require piece.has(root)
+  require every kind in symmetries { piece.has(image(kind, root, mask.width, mask.height)) }
+  claim is_symmetric(piece, symmetries)
+
+  prove every order: List<Cell> {
+    if lists(order, piece) and is_laid_touching(order) { is_symmetric(piece, symmetries) }
+  } by {
+    prove every kind in symmetries {
+      every cell in order { piece.has(image(kind, cell, mask.width, mask.height)) }
+    } by {
+      prove every i in 0..order.size {
+        piece.has(image(kind, order[i], mask.width, mask.height))
+          == piece.has(image(kind, order[0], mask.width, mask.height))
+      } by {
+        images_stay_together(piece, mask, order, kind, i)
+      }
+    }
+  }
+}
+
+// Cells that touch have images that touch, so the images are all in the piece or all outside it.
+proof fn images_stay_together(piece: Mask, mask: Mask, order: [Cell], kind: Symmetry, i: Int) {
+  require is_laid_touching(order) and is_whole(piece, mask) and 0 <= i < order.size
+  require every cell in order {
+    mask.has(cell) and mask.has(image(kind, cell, mask.width, mask.height))
+  }
+
+  claim piece.has(image(kind, order[i], mask.width, mask.height))
+    == piece.has(image(kind, order[0], mask.width, mask.height))
+  decreases i
+
+  if order[..i].find_where(cell => touches(cell, order[i])) is some(j) {
+    images_stay_together(piece, mask, order, kind, j)
+    a = image(kind, order[i], mask.width, mask.height)
+    b = image(kind, order[j], mask.width, mask.height)
+    prove touches(a, b) and touches(b, a)
+  }
 }

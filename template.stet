@@ -64,6 +64,8 @@ pub type Template {
     }
   }
 
+pub Template is Equal
+
 // Reads a drawing that has a line for each row and a mark for each cell:
 //
 //               main  accent  detail
@@ -101,9 +103,10 @@ pub fn Template.parse(drawing: Str, symmetries: [Symmetry] = []) -> Template fai
 }
 
 // Whether a body is one piece that obeys the marks and the symmetries.
-internal spec fn Template.allows(self, body: Mask) -> Bool {
-  is_one_piece(body)
-    and is_symmetric(body, @symmetries)
+internal spec fn Template.allows(self, body: Mask) -> Bool { is_one_piece(body) and @fits(body) }
+
+internal spec fn Template.fits(self, body: Mask) -> Bool {
+  is_symmetric(body, @symmetries)
     and body.is_sized_like(@fullest)
     and @solid.is_within(body)
     and body.is_within(@fullest)

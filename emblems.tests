@@ -1,0 +1,111 @@
+import ./helpers { mask_of, model_has_symmetry, model_is_one_piece }
+
+const creature = """
+  ..????..
+  .??????.
+  ??D??D??
+  ???##???
+  ?aa??aa?
+  .??????.
+  #?....?#
+  """
+
+fn creatures() -> Template { Template.parse(creature, [:left_right]) }
+
+// A template as its user wrote it, which the model judges bodies by.
+data Drawing { rows: List<Text>, symmetries: List<Symmetry> }
+
+fn Drawing.parse(self) -> Template { Template.parse(@rows.join("\n"), @symmetries) }
+
+fn Drawing.allows(self, body: Mask) -> Bool {
+  for y, row in @rows {
+    for x, mark in row.bytes {
+      if mark != '?' and body.has(Cell { x, y }) != (mark == '#') { return false }
+    }
+  }
+
+  @symmetries.all(kind => model_has_symmetry(body, kind)) and model_is_one_piece(body.cells())
+}
+
+// Draws a template of up to this size, which may be impossible. A third of them have no solid cell.
+fn random_drawing(largest: Int, edit rng: Rng) -> Drawing {
+  symmetries = rng.sample(Symmetry.all, rng.below(3))
+  width = rng.between(1, largest)
+  height = if symmetries.any(kind => kind.needs_square) { width } else { rng.between(1, largest) }
+  marks = ["????????.", "????????????#.", "???#"][rng.below(3)]
+  var rows = List<Text>.filled(height, "")
+  for edit row in rows {
+    for _ in 0..width { row.push(marks[rng.below(marks.size)]) }
+  }
+
+  Drawing { rows, symmetries }
+}
+
+// Returns templates that have a body.
+fn sample_drawings(count: Size) -> List<Drawing> {
+  var rng = random.new(1), drawings = List<Drawing>()
+  while drawings.size < count {
+    drawing = random_drawing(8, edit rng)
+    _ = drawing.parse() catch _ { continue }
+    drawings.push(drawing)
+  }
+
+  drawings
+}
+
+test "every body is one piece that obeys the drawing and its symmetries" {
+  fill = each(0, 20, 50, 100)
+  for seed, drawing in sample_drawings(500) {
+    expect drawing.allows(grow(drawing.parse(), seed, fill).body)
+  }
+}
+
+test "a template is refused only if no body obeys it" {
+  var rng = random.new(2)
+  for _ in 0..400 {
+    drawing = random_drawing(3, edit rng)
+    (width, height) = (drawing.rows[0].size, drawing.rows.size)
+    bodies = List.filled_by(1 << (width * height), bits => {
+      Mask.of(width, height, cell => (bits >> (cell.y * width + cell.x)) & 1 == 1)
+    })
+
+    is_accepted = {
+      _ = drawing.parse()
+      true
+    } catch _ {
+      false
+    }
+
+    expect is_accepted == bodies.any(body => drawing.allows(body))
+  }
+}
+
+test "a fill of 0 adds only bridges, and one of 100 adds every cell" {
+  template = Template.parse("#.#\n???\n???", [:left_right])
+  expect grow(template, each(0..5), fill: 0).body == mask_of("#.#/###/...")
+  expect grow(template, 1, fill: 100).body == mask_of("#.#/###/###")
+}
+
+test "specks are removed, and not bridged to" {
+  template = Template.parse("#" + "?".repeat(60))
+  expect grow(template, each(0..20)).body_cells().size < 15
+}
+
+test "with no solid cell, the largest piece is kept" {
+  template = Template.parse("?".repeat(200))
+  expect grow(template, each(0..20)).body_cells().size >= 4
+}
+
+test "a ring has to close before it can be symmetric" {
+  template = Template.parse("???\n?.?\n???", [each(:half_turn, :quarter_turn)])
+  expect grow(template, each(0..5), fill: 0).body == mask_of("###/#.#/###")
+}
+
+test "any seed gives the same emblem each time" (seed: i128) {
+  expect grow(creatures(), seed) == grow(creatures(), seed)
+}
+
+test "different seeds mostly give different emblems" {
+  template = creatures()
+  expect Set.of(List.filled_by(100, seed => grow(template, seed).body_cells())).size >= 95
+}
