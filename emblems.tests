@@ -56,7 +56,7 @@ fn sample_drawings(count: Size) -> List<Drawing> {
 test "every body is one piece that obeys the drawing and its symmetries" {
   fill = each(0, 20, 50, 100)
   for seed, drawing in sample_drawings(500) {
-    expect drawing.allows(grow(drawing.parse(), seed, fill).body)
+    expect drawing.allows(drawing.parse().grow(seed, fill).body)
   }
 }
 
@@ -82,30 +82,30 @@ test "a template is refused only if no body obeys it" {
 
 test "a fill of 0 adds only bridges, and one of 100 adds every cell" {
   template = Template.parse("#.#\n???\n???", [:left_right])
-  expect grow(template, each(0..5), fill: 0).body == mask_of("#.#/###/...")
-  expect grow(template, 1, fill: 100).body == mask_of("#.#/###/###")
+  expect template.grow(each(0..5), fill: 0).body == mask_of("#.#/###/...")
+  expect template.grow(1, fill: 100).body == mask_of("#.#/###/###")
 }
 
 test "specks are removed, and not bridged to" {
   template = Template.parse("#" + "?".repeat(60))
-  expect grow(template, each(0..20)).body_cells().size < 15
+  expect template.grow(each(0..20)).body_cells().size < 15
 }
 
 test "with no solid cell, the largest piece is kept" {
   template = Template.parse("?".repeat(200))
-  expect grow(template, each(0..20)).body_cells().size >= 4
+  expect template.grow(each(0..20)).body_cells().size >= 4
 }
 
 test "a ring has to close before it can be symmetric" {
   template = Template.parse("???\n?.?\n???", [each(:half_turn, :quarter_turn)])
-  expect grow(template, each(0..5), fill: 0).body == mask_of("###/#.#/###")
+  expect template.grow(each(0..5), fill: 0).body == mask_of("###/#.#/###")
 }
 
 test "any seed gives the same emblem each time" (seed: i128) {
-  expect grow(creatures(), seed) == grow(creatures(), seed)
+  expect creatures().grow(seed) == creatures().grow(seed)
 }
 
 test "different seeds mostly give different emblems" {
   template = creatures()
-  expect Set.of(List.filled_by(100, seed => grow(template, seed).body_cells())).size >= 95
+  expect Set.of(List.filled_by(100, seed => template.grow(seed).body_cells())).size >= 95
 }

@@ -40,8 +40,8 @@ pub TemplateError is Shown {
 
 fn place(cell: Cell) -> Text { "row {cell.y + 1}, column {cell.x + 1}" }
 
-// A family of emblems. Every template has at least one body, so growing from it can't fail.
-pub type Template {
+// A template's marks, and what they allow once its symmetries are applied.
+internal type Layout {
   marks: List<List<Mark>>,
   internal readonly symmetries: List<Symmetry>,
   // The cells that every body has: those marked solid, and their twins.
@@ -64,18 +64,9 @@ pub type Template {
     }
   }
 
-pub Template is Equal
+pub Layout is Equal
 
-// Reads a drawing that has a line for each row and a mark for each cell:
-//
-//               main  accent  detail
-//     solid      #      A       D
-//     optional   ?      a       d
-//     empty      .
-//
-// Draw the whole shape, and not just half of it. An optional cell follows a solid or empty cell
-// that a symmetry pairs it with.
-pub fn Template.parse(drawing: Str, symmetries: [Symmetry] = []) -> Template fails TemplateError {
+internal fn Layout.parse(drawing: Str, symmetries: [Symmetry] = []) -> Layout fails TemplateError {
   claim if succeeds {
     every kind in symmetries { result.symmetries.has(kind) }
   }
@@ -99,13 +90,13 @@ pub fn Template.parse(drawing: Str, symmetries: [Symmetry] = []) -> Template fai
   allowed = Mask.of(width, height, cell => not empty.has(cell))
   fullest = largest_body(allowed, solid, kinds) else fail :no_connected_body
   choices = find_choices(fullest, solid, kinds)
-  Template { marks, symmetries: kinds, solid, fullest, choices }
+  Layout { marks, symmetries: kinds, solid, fullest, choices }
 }
 
 // Whether a body is one piece that obeys the marks and the symmetries.
-internal spec fn Template.allows(self, body: Mask) -> Bool { is_one_piece(body) and @fits(body) }
+internal spec fn Layout.allows(self, body: Mask) -> Bool { is_one_piece(body) and @fits(body) }
 
-internal spec fn Template.fits(self, body: Mask) -> Bool {
+internal spec fn Layout.fits(self, body: Mask) -> Bool {
   is_symmetric(body, @symmetries)
     and body.is_sized_like(@fullest)
     and @solid.is_within(body)

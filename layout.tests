@@ -1,0 +1,47 @@
+import ./helpers { mask_of }
+
+test "an optional cell follows its solid or empty twin" {
+  layout = Layout.parse("#??\n.??\n???", [:left_right])
+  expect layout.solid == mask_of("#.#/.../...")
+  expect layout.fullest == mask_of("###/.#./###")
+  expect layout.choices.size == 4
+}
+
+test "capital letters are solid, and small ones are optional" {
+  layout = Layout.parse("#?AaDd.")
+  expect layout.solid == mask_of("#.#.#..") and layout.fullest == mask_of("######.")
+}
+
+test "optional cells that can't reach the solid ones are left out" {
+  expect Layout.parse("???.#?").fullest == mask_of("....##")
+}
+
+test "with no solid cell, bodies grow in the largest area that has the symmetries" {
+  expect Layout.parse("?.??.??").fullest == mask_of("..##...")
+  expect Layout.parse("??.?.??", [:left_right]).fullest == mask_of("...#...")
+}
+
+test "line endings and the order of symmetries make no difference" {
+  expect Layout.parse("\n#?\r\n??\r\n\r\n", [:diagonal, :left_right, :diagonal])
+    == Layout.parse("#?\n??", [:left_right, :diagonal])
+}
+
+test "a drawing that can't be read is refused" {
+  expect Layout.parse("##\n#") fails :uneven_row(1)
+  expect Layout.parse("##\n\n##") fails :uneven_row(1)
+  expect Layout.parse("###\n##é") fails :unknown_mark(Cell { x: 2, y: 1 })
+  expect Layout.parse(" #") fails :unknown_mark(Cell { x: 0, y: 0 })
+}
+
+test "a template that no body could obey is refused" {
+  expect Layout.parse(each("", "\n", "...", "#.#", "#.\n.#")) fails :no_connected_body
+  expect Layout.parse("?.?", [:left_right]) fails :no_connected_body
+  expect Layout.parse(".?#", [:left_right]) fails :breaks_symmetry(Cell { x: 2, y: 0 })
+  expect Layout.parse("##", [each(:quarter_turn, :diagonal, :antidiagonal)]) fails :not_square(_)
+}
+
+test "messages count rows and columns from 1" {
+  expect "{TemplateError.uneven_row(1)}" == "row 2 isn't as long as the first"
+  expect "{TemplateError.unknown_mark(Cell { x: 2, y: 0 })}"
+    == "the mark at row 1, column 3 isn't one of . # ? A a D d"
+}
