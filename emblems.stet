@@ -8,10 +8,13 @@ import ./joining { join }
 import ./layout as layouts
 import ./layout { Layout }
 import ./mask { Mask }
+import ./picture
 import ./pieces { largest_first }
 import ./symmetry { add_with_twins, is_symmetric }
 
 pub type Cell = mask.Cell
+pub type Light = picture.Light
+pub type Role = picture.Role
 pub type Symmetry = symmetry.Symmetry
 pub type TemplateError = layouts.TemplateError
 pub type Percent = Int where 0 <= it <= 100
@@ -53,6 +56,19 @@ pub fn Template.grow(self, seed: i128, fill: Percent = 50) -> Emblem {
 
   var rng = random.new(seed)
   Emblem { body: grow_body(@layout.value, fill, edit rng), template: self }
+}
+
+// Returns the outlined and shaded picture, as rows from the top down. It has a margin of one cell
+// for the outline, so the template's cell (x, y) is at [y + 1][x + 1].
+pub fn Emblem.roles(self, light: Light = :top) -> List<List<Role>> {
+  claim picture.is_picture_of(result, @body)
+
+  picture.paint(@body, @template.layout.value, light)
+}
+
+// Shows the picture with a letter for each role, for a quick look in a terminal.
+pub Emblem is Shown {
+  fn text(self) -> Text { picture.as_text(@roles()) }
 }
 
 // Lists the body's cells in reading order, by their positions in the template.

@@ -1,4 +1,4 @@
-import ./helpers { mask_of, model_has_symmetry, model_is_one_piece }
+import ./helpers { is_beside, mask_of, model_has_symmetry, model_is_one_piece }
 
 const creature = """
   ..????..
@@ -108,4 +108,18 @@ test "any seed gives the same emblem each time" (seed: i128) {
 test "different seeds mostly give different emblems" {
   template = creatures()
   expect Set.of(List.filled_by(100, seed => template.grow(seed).body_cells())).size >= 95
+}
+
+test "the picture shows the body, and an outline on every cell beside it" {
+  for seed, drawing in sample_drawings(100) {
+    emblem = drawing.parse().grow(seed)
+    cells = emblem.body_cells()
+    for y, row in emblem.roles(Light.all[seed % Light.all.size]) {
+      for x, role in row {
+        cell = Cell { x: x - 1, y: y - 1 }
+        expect role.is_body == cells.has(cell)
+        expect (role is :outline) == (not cells.has(cell) and is_beside(cell, cells))
+      }
+    }
+  }
 }

@@ -93,6 +93,8 @@ internal fn Layout.parse(drawing: Str, symmetries: [Symmetry] = []) -> Layout fa
   Layout { marks, symmetries: kinds, solid, fullest, choices }
 }
 
+internal fn Layout.color_at(self, cell: Cell) -> Color { @marks[cell.y][cell.x].color }
+
 // Whether a body is one piece that obeys the marks and the symmetries.
 internal spec fn Layout.allows(self, body: Mask) -> Bool { is_one_piece(body) and @fits(body) }
 
