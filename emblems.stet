@@ -2,22 +2,26 @@
 
 pub module
 
-import random { Rng }
+import random
 
-import ./joining { join }
+import ./bodies
 import ./layout as layouts
 import ./layout { Layout }
 import ./mask { Mask }
 import ./picture
-import ./pieces { largest_first }
-import ./symmetry { add_with_twins, is_symmetric }
+import ./symmetry
 
 pub type Cell = mask.Cell
 pub type Light = picture.Light
 pub type Role = picture.Role
 pub type Symmetry = symmetry.Symmetry
 pub type TemplateError = layouts.TemplateError
-pub type Percent = Int where 0 <= it <= 100
+pub type Percent = bodies.Percent
+
+// Growing and breeding draw different numbers from a seed. Otherwise a child that's given a
+// parent's seed would repeat that parent's choices.
+const growing_stream = 0
+const breeding_stream = 1
 
 // A family of emblems, which all share one copy of its layout. Every template has at least one
 // body, so growing from it can't fail.
@@ -31,6 +35,13 @@ pub type Emblem { body: Mask, template: Template }
   claim @template.layout.allows(@body)
 
 pub Emblem is Equal
+
+// Emblems can only be bred or compared within one family.
+pub data DifferentTemplates {}
+
+pub DifferentTemplates is Shown {
+  fn text(self) -> Text { "the emblems come from different templates" }
+}
 
 // Reads a drawing that has a line for each row and a mark for each cell:
 //
@@ -54,8 +65,35 @@ pub fn Template.parse(drawing: Str, symmetries: [Symmetry] = []) -> Template fai
 pub fn Template.grow(self, seed: i128, fill: Percent = 50) -> Emblem {
   claim result.template == self
 
-  var rng = random.new(seed)
-  Emblem { body: grow_body(@layout.value, fill, edit rng), template: self }
+  var rng = random.stream(seed, growing_stream)
+  Emblem { body: bodies.grow(@layout.value, fill, edit rng), template: self }
+}
+
+// Breeds a child of two emblems. A cell that just one parent has is tried half of the time, and
+// mutation is the chance that a cell which neither has is tried.
+pub fn Emblem.breed(self, other: Emblem, seed: i128, mutation: Percent = 5) -> Emblem
+    fails DifferentTemplates {
+  claim fails == (@template != other.template)
+  claim if succeeds { result.template == @template }
+
+  // A child keeps every body cell that both parents share.
+  claim if succeeds {
+    every cell: Cell {
+      if @body.has(cell) and other.body.has(cell) { result.body.has(cell) }
+    }
+  }
+
+  // Without mutation, it has no cell that neither parent has.
+  claim if succeeds and mutation == 0 {
+    every cell: Cell {
+      if result.body.has(cell) { @body.has(cell) or other.body.has(cell) }
+    }
+  }
+
+  if @template != other.template { fail DifferentTemplates {} }
+  var rng = random.stream(seed, breeding_stream)
+  body = bodies.breed(@template.layout.value, @body, other.body, mutation, edit rng)
+  Emblem { body, template: @template }
 }
 
 // Returns the outlined and shaded picture, as rows from the top down. It has a margin of one cell
@@ -76,37 +114,4 @@ pub fn Emblem.body_cells(self) -> List<Cell> {
   claim every cell: Cell { result.has(cell) == @body.has(cell) }
 
   @body.cells()
-}
-
-fn grow_body(layout: Layout, fill: Percent, edit rng: Rng) -> Mask {
-  claim layout.allows(result)
-
-  var wanted = copy layout.solid
-  for cell in layout.choices {
-    invariant layout.fits(wanted)
-
-    if rng.below(100) < fill { add_with_twins(edit wanted, cell, layout.symmetries) }
-  }
-
-  var required = copy layout.solid
-  if required.cells().is_empty() {
-    heart = choose_heart(wanted, layout.fullest, edit rng)
-    add_with_twins(edit required, heart, layout.symmetries)
-    add_with_twins(edit wanted, heart, layout.symmetries)
-  }
-
-  join(required, wanted, layout.fullest, layout.symmetries)
-}
-
-// Picks a cell to build a body around, when no cell is required. It comes from the largest piece
-// that has a candidate, so that little is thrown away as specks.
-fn choose_heart(wanted: Mask, candidates: Mask, edit rng: Rng) -> Cell {
-  claim candidates.has(result)
-
-  for piece in largest_first(wanted) {
-    if piece.first_where(cell => candidates.has(cell)) is some(heart) { return heart }
-  }
-
-  cells = candidates.cells()
-  cells[rng.below(cells.size)]
 }

@@ -28,7 +28,7 @@ fn Drawing.allows(self, body: Mask) -> Bool {
 }
 
 // Draws a template of up to this size, which may be impossible. A third of them have no solid cell.
-fn random_drawing(largest: Int, edit rng: Rng) -> Drawing {
+fn random_drawing(largest: Int, edit rng: random.Rng) -> Drawing {
   symmetries = rng.sample(Symmetry.all, rng.below(3))
   width = rng.between(1, largest)
   height = if symmetries.any(kind => kind.needs_square) { width } else { rng.between(1, largest) }
@@ -122,4 +122,58 @@ test "the picture shows the body, and an outline on every cell beside it" {
       }
     }
   }
+}
+
+test "every generation keeps what its parents share, and obeys the drawing" {
+  mutation = each(0, 10, 100)
+  for seed, drawing in sample_drawings(200) {
+    template = drawing.parse()
+    var mother = template.grow(seed, fill: 20), father = template.grow(-seed - 1)
+    for generation in 0..3 {
+      child = mother.breed(father, seed + generation, mutation)
+      cells = child.body_cells()
+      expect drawing.allows(child.body)
+      expect mother.body_cells().all(cell => cells.has(cell) or not father.body.has(cell))
+      if mutation == 0 {
+        expect cells.all(cell => mother.body.has(cell) or father.body.has(cell))
+      }
+
+      (mother, father) = (father, child)
+    }
+  }
+}
+
+test "parents that share no cell still have a child" {
+  template = Template.parse("?????")
+  mother = Emblem { body: mask_of("#...."), template }
+  father = Emblem { body: mask_of("....#"), template }
+  expect [mother, father].has(mother.breed(father, each(0..20), mutation: 0))
+}
+
+fn combs() -> Template { Template.parse("#".repeat(400) + "\n" + "?".repeat(400)) }
+
+test "a child takes about half of each parent's own cells, even with a parent's seed" {
+  (mother, father) = (combs().grow(1), combs().grow(2))
+  child = mother.breed(father, each(1, 2, 3))
+  for (parent, other) in [(mother, father), (father, mother)] {
+    own = parent.body_cells().filter(cell => not other.body.has(cell))
+    expect 30 <= 100 * own.count(cell => child.body.has(cell)) / own.size <= 70
+  }
+}
+
+test "mutation adds cells that neither parent has" {
+  bare = combs().grow(1, fill: 0)
+  expect bare.breed(bare, 1, mutation: 0) == bare
+  expect 420 <= bare.breed(bare, 1, mutation: 10).body_cells().size <= 460
+  expect bare.breed(bare, 1, mutation: 100) == combs().grow(1, fill: 100)
+}
+
+test "a seed gives the same child, whichever parent is first" (a: Int, b: Int, seed: i128) {
+  (mother, father) = (creatures().grow(a), creatures().grow(b))
+  expect mother.breed(father, seed) == father.breed(mother, seed)
+}
+
+test "emblems of different templates can't breed" {
+  stranger = Template.parse(each("#", creature)).grow(1)
+  expect creatures().grow(1).breed(stranger, 1) fails DifferentTemplates {}
 }

@@ -6,7 +6,7 @@ import ./pieces { is_one_piece, neighbors, piece_at, piece_is_symmetric }
 import ./symmetry { Symmetry, add_with_twins, is_symmetric }
 
 // Returns one piece with all the required cells, the bridges between them, and the wanted cells
-// that are joined to those. Bridges stay inside the limit, which has to be one piece.
+// that are joined to those. Bridges stay inside the limit, which has to connect the required cells.
 internal fn join(required: Mask, wanted: Mask, limit: Mask, symmetries: [Symmetry]) -> Mask {
   proved require required.is_sized_like(limit) and wanted.is_sized_like(limit)
   proved require required.is_within(wanted) and wanted.is_within(limit)
@@ -107,7 +107,7 @@ fn plan_bridges(body: Mask, targets: [Cell], routes: Routes, symmetries: [Symmet
       invariant routes.limit.has(at) and every cell in route { routes.limit.has(cell) }
 
       route.push(at)
-      at = routes.next[at.y][at.x] else panic("the limit is one piece, so each cell has a route")
+      at = routes.next[at.y][at.x] else panic("the limit connects the required cells")
     }
 
     for cell in route {

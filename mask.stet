@@ -66,6 +66,21 @@ internal fn Mask.has_all(self, other: Mask) -> Bool {
   other.cells().all(cell => @has(cell))
 }
 
+internal fn Mask.union(self, other: Mask) -> Mask {
+  proved require @is_sized_like(other)
+  claim result.is_sized_like(self)
+  claim every cell: Cell { result.has(cell) == (@has(cell) or other.has(cell)) }
+
+  Mask.of(@width, @height, cell => @has(cell) or other.has(cell))
+}
+
+internal fn Mask.intersection(self, other: Mask) -> Mask {
+  claim result.is_sized_like(self)
+  claim every cell: Cell { result.has(cell) == (@has(cell) and other.has(cell)) }
+
+  Mask.of(@width, @height, cell => @has(cell) and other.has(cell))
+}
+
 internal spec fn Mask.is_within(self, other: Mask) -> Bool {
   every cell: Cell {
     if @has(cell) { other.has(cell) }

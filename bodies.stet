@@ -1,0 +1,84 @@
+// Chooses a body's cells, by chance or from two parents.
+
+import random { Rng }
+
+import ./joining { join }
+import ./layout { Layout }
+import ./mask { Cell, Mask }
+import ./pieces { largest_first }
+import ./symmetry { add_with_twins }
+
+pub type Percent = Int where 0 <= it <= 100
+
+internal fn grow(layout: Layout, fill: Percent, edit rng: Rng) -> Mask {
+  claim layout.allows(result)
+
+  var wanted = copy layout.solid
+  for cell in layout.choices {
+    invariant layout.fits(wanted)
+
+    if rng.below(100) < fill { add_with_twins(edit wanted, cell, layout.symmetries) }
+  }
+
+  var required = copy layout.solid
+  if required.cells().is_empty() {
+    heart = choose_heart(wanted, layout.fullest, edit rng)
+    add_with_twins(edit required, heart, layout.symmetries)
+    add_with_twins(edit wanted, heart, layout.symmetries)
+  }
+
+  join(required, wanted, layout.fullest, layout.symmetries)
+}
+
+internal fn breed(
+  layout: Layout,
+  mother: Mask,
+  father: Mask,
+  mutation: Percent,
+  edit rng: Rng,
+) -> Mask {
+  proved require layout.allows(mother) and layout.allows(father)
+  claim layout.allows(result)
+  claim every cell: Cell {
+    if mother.has(cell) and father.has(cell) { result.has(cell) }
+  }
+
+  claim if mutation == 0 {
+    every cell: Cell {
+      if result.has(cell) { mother.has(cell) or father.has(cell) }
+    }
+  }
+
+  inherited = mother.union(father)
+  var required = mother.intersection(father)
+  var wanted = copy required
+  for cell in layout.choices {
+    invariant layout.fits(wanted) and required.is_within(wanted)
+    invariant if mutation == 0 { wanted.is_within(inherited) }
+
+    chance = if inherited.has(cell) { 50 } else { mutation }
+    if rng.below(100) < chance { add_with_twins(edit wanted, cell, layout.symmetries) }
+  }
+
+  if required.cells().is_empty() {
+    heart = choose_heart(wanted, inherited, edit rng)
+    add_with_twins(edit required, heart, layout.symmetries)
+    add_with_twins(edit wanted, heart, layout.symmetries)
+  }
+
+  // One parent has every required cell and is one piece, so a bridge never needs a new cell.
+  join(required, wanted, inherited.union(wanted), layout.symmetries)
+}
+
+// Picks a cell to build a body around, when no cell is required. It comes from the largest piece
+// that has a candidate, so that little is thrown away as specks.
+fn choose_heart(wanted: Mask, candidates: Mask, edit rng: Rng) -> Cell {
+  claim candidates.has(result)
+
+  for piece in largest_first(wanted) {
+    if piece.first_where(cell => candidates.has(cell)) is some(heart) { return heart }
+  }
+
+  cells = candidates.cells()
+  cells[rng.below(cells.size)]
+}
