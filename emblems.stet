@@ -17,6 +17,7 @@ pub type Role = picture.Role
 pub type Symmetry = symmetry.Symmetry
 pub type TemplateError = layouts.TemplateError
 pub type Percent = bodies.Percent
+pub type Tries = Int where it >= 1
 
 // Growing and breeding draw different numbers from a seed. Otherwise a child that's given a
 // parent's seed would repeat that parent's choices.
@@ -94,6 +95,58 @@ pub fn Emblem.breed(self, other: Emblem, seed: i128, mutation: Percent = 5) -> E
   var rng = random.stream(seed, breeding_stream)
   body = bodies.breed(@template.layout.value, @body, other.body, mutation, edit rng)
   Emblem { body, template: @template }
+}
+
+// Grows up to count distinct emblems, any two of which differ in at least min_distance body cells.
+// The set comes back short once patience tries in a row have been too close to a member, though a
+// larger one may exist. Asking for more only adds to the end of a set.
+pub fn Template.grow_set(
+  self,
+  count: Size,
+  min_distance: Size,
+  seed: i128,
+  fill: Percent = 50,
+  patience: Tries = 1000,
+) -> List<Emblem> {
+  claim min(count, 1) <= result.size <= count
+  claim every member in result { member.template == self }
+
+  // Any two members differ in the requested number of cells, and are never the same.
+  claim every j in 0..result.size {
+    every i in 0..j {
+      result[i].body.cells_apart(result[j].body) >= max(min_distance, 1)
+    }
+  }
+
+  least = max(min_distance, 1)
+  var rng = random.stream(seed, growing_stream), members = List<Emblem>(), misses = 0
+  while members.size < count and misses < patience {
+    decreases (count - members.size, patience - misses)
+    invariant members.size <= count and (misses == 0 or members.size > 0)
+    invariant every member in members { member.template == self }
+    invariant every j in 0..members.size {
+      every i in 0..j { members[i].body.cells_apart(members[j].body) >= least }
+    }
+
+    body = bodies.grow(@layout.value, fill, edit rng)
+    if members.all(member => member.body.count_differences(body, enough: least) >= least) {
+      members.push(Emblem { body, template: self })
+      misses = 0
+    } else {
+      misses += 1
+    }
+  }
+
+  members
+}
+
+// Counts the cells that are in one body and not in the other.
+pub fn Emblem.distance(self, other: Emblem) -> Int fails DifferentTemplates {
+  claim fails == (@template != other.template)
+  claim if succeeds { result == @body.cells_apart(other.body) }
+
+  if @template != other.template { fail DifferentTemplates {} }
+  @body.count_differences(other.body)
 }
 
 // Returns the outlined and shaded picture, as rows from the top down. It has a margin of one cell

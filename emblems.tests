@@ -177,3 +177,45 @@ test "emblems of different templates can't breed" {
   stranger = Template.parse(each("#", creature)).grow(1)
   expect creatures().grow(1).breed(stranger, 1) fails DifferentTemplates {}
 }
+
+fn model_distance(a: Emblem, b: Emblem) -> Int {
+  (ours, theirs) = (Set.of(a.body_cells()), Set.of(b.body_cells()))
+  ours.union(theirs).size - ours.intersection(theirs).size
+}
+
+test "the members of a set are distinct, and as far apart as requested" {
+  min_distance = each(0, 1, 5, 12)
+  for seed, drawing in sample_drawings(60) {
+    members = drawing.parse().grow_set(6, min_distance, seed, patience: 20)
+    expect 1 <= members.size <= 6
+    for j, member in members {
+      expect drawing.allows(member.body)
+      for earlier in members[..j] {
+        expect earlier != member and model_distance(earlier, member) >= min_distance
+        expect member.distance(earlier) == model_distance(earlier, member)
+      }
+    }
+  }
+}
+
+test "a set is full when there's plenty of room" {
+  expect creatures().grow_set(100, min_distance: 8, seed: 1).size == 100
+}
+
+test "a set comes back short when the template runs out" {
+  template = Template.parse("?#?")
+  expect [0, 1, 2, 3].map(distance => template.grow_set(9, distance, seed: 1).size) == [4, 4, 2, 1]
+  expect template.grow_set(0, min_distance: 1, seed: 1).is_empty()
+  expect template.grow_set(1 << 56, min_distance: 1 << 56, seed: 1).size == 1
+}
+
+test "asking for more, or trying longer, keeps the members that a set had" {
+  many = creatures().grow_set(40, min_distance: 12, seed: 7)
+  hasty = creatures().grow_set(40, min_distance: 12, seed: 7, patience: 1)
+  expect creatures().grow_set(5, min_distance: 12, seed: 7) == many[..5]
+  expect hasty.size < many.size and hasty == many[..hasty.size]
+}
+
+test "emblems of different templates have no distance" {
+  expect creatures().grow(1).distance(Template.parse("#").grow(1)) fails DifferentTemplates {}
+}

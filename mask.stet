@@ -81,6 +81,47 @@ internal fn Mask.intersection(self, other: Mask) -> Mask {
   Mask.of(@width, @height, cell => @has(cell) and other.has(cell))
 }
 
+// Counts the cells that are in just one of the masks, but may stop once it has found enough.
+internal fn Mask.count_differences(self, other: Mask, enough: Int? = none) -> Int {
+  proved require @is_sized_like(other)
+  claim result == @cells_apart(other)
+    or (enough is some(least) and least <= result <= @cells_apart(other))
+
+  var total = 0
+  for y, row in @rows {
+    invariant total == range_list(0, y).sum(above => @cells_apart_in_row(other, above))
+
+    if enough is some(least) and total >= least { break }
+    total += count_unequal(row, other.rows[y])
+  }
+
+  total
+}
+
+fn count_unequal(a: [Bool], b: [Bool]) -> Int {
+  require a.size == b.size
+  claim result == range_list(0, a.size).count(x => a[x] != b[x])
+
+  var total = 0
+  for x in 0..a.size {
+    if a[x] != b[x] { total += 1 }
+  }
+
+  total
+}
+
+// How many cells are in one mask and not in the other.
+internal spec fn Mask.cells_apart(self, other: Mask) -> Int {
+  range_list(0, @height).sum(y => @cells_apart_in_row(other, y))
+}
+
+spec fn Mask.cells_apart_in_row(self, other: Mask, y: Int) -> Int {
+  require 0 <= y < @height
+  claim result >= 0
+
+  range_list(0, @width).count(x => @has(Cell { x, y }) != other.has(Cell { x, y }))
+}
+
 internal spec fn Mask.is_within(self, other: Mask) -> Bool {
   every cell: Cell {
     if @has(cell) { other.has(cell) }
