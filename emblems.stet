@@ -44,6 +44,14 @@ pub DifferentTemplates is Shown {
   fn text(self) -> Text { "the emblems come from different templates" }
 }
 
+pub data InvalidBody {}
+
+pub InvalidBody is Shown {
+  fn text(self) -> Text {
+    "the cells aren't one piece that obeys the template and its symmetries"
+  }
+}
+
 // Reads a drawing that has a line for each row and a mark for each cell:
 //
 //               main  accent  detail
@@ -167,4 +175,15 @@ pub fn Emblem.body_cells(self) -> List<Cell> {
   claim every cell: Cell { result.has(cell) == @body.has(cell) }
 
   @body.cells()
+}
+
+// Rebuilds an emblem from its body_cells, in any order. A child has no seed of its own, so this is
+// how to load one that was saved.
+pub fn Template.restore(self, cells: [Cell]) -> Emblem fails InvalidBody {
+  claim if succeeds {
+    result.template == self and every cell: Cell { result.body.has(cell) == cells.has(cell) }
+  }
+
+  body = @layout.body_of(cells) else fail InvalidBody {}
+  Emblem { body, template: self }
 }

@@ -53,6 +53,12 @@ fn sample_drawings(count: Size) -> List<Drawing> {
   drawings
 }
 
+fn every_mask(width: Size, height: Size) -> List<Mask> {
+  List.filled_by(1 << (width * height), bits => {
+    Mask.of(width, height, cell => (bits >> (cell.y * width + cell.x)) & 1 == 1)
+  })
+}
+
 test "every body is one piece that obeys the drawing and its symmetries" {
   fill = each(0, 20, 50, 100)
   for seed, drawing in sample_drawings(500) {
@@ -64,11 +70,7 @@ test "a template is refused only if no body obeys it" {
   var rng = random.new(2)
   for _ in 0..400 {
     drawing = random_drawing(3, edit rng)
-    (width, height) = (drawing.rows[0].size, drawing.rows.size)
-    bodies = List.filled_by(1 << (width * height), bits => {
-      Mask.of(width, height, cell => (bits >> (cell.y * width + cell.x)) & 1 == 1)
-    })
-
+    masks = every_mask(drawing.rows[0].size, drawing.rows.size)
     is_accepted = {
       _ = drawing.parse()
       true
@@ -76,7 +78,7 @@ test "a template is refused only if no body obeys it" {
       false
     }
 
-    expect is_accepted == bodies.any(body => drawing.allows(body))
+    expect is_accepted == masks.any(body => drawing.allows(body))
   }
 }
 
@@ -218,4 +220,28 @@ test "asking for more, or trying longer, keeps the members that a set had" {
 
 test "emblems of different templates have no distance" {
   expect creatures().grow(1).distance(Template.parse("#").grow(1)) fails DifferentTemplates {}
+}
+
+test "a saved child comes back the same" (a: Int, b: Int, seed: Int) {
+  child = creatures().grow(a).breed(creatures().grow(b), seed)
+  cells = child.body_cells()
+  expect creatures().restore(cells) == child
+  expect creatures().restore(cells.reversed() + cells) == child
+}
+
+test "just the bodies that obey the drawing are restored" {
+  drawing = Drawing { rows: [each("???", "?#?"), "?.?", "???"], symmetries: [:left_right] }
+  template = drawing.parse()
+  for body in every_mask(3, 3) {
+    if drawing.allows(body) {
+      expect template.restore(body.cells()).body == body
+    } else {
+      expect template.restore(body.cells()) fails InvalidBody {}
+    }
+  }
+}
+
+test "a cell that's off the grid is refused" {
+  stray = Cell { x: each(-1, 1, Int.min_value(), Int.max_value()), y: 0 }
+  expect Template.parse("#").restore([Cell { x: 0, y: 0 }, stray]) fails InvalidBody {}
 }

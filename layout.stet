@@ -95,6 +95,30 @@ internal fn Layout.parse(drawing: Str, symmetries: [Symmetry] = []) -> Layout fa
 
 internal fn Layout.color_at(self, cell: Cell) -> Color { @marks[cell.y][cell.x].color }
 
+// Returns the body that has just these cells, if it's one that the layout allows.
+internal fn Layout.body_of(self, cells: [Cell]) -> Mask? {
+  claim if result is some(body) {
+    @allows(body) and every cell: Cell { body.has(cell) == cells.has(cell) }
+  }
+
+  start = try cells.first()
+  var body = Mask.blank(@fullest.width, @fullest.height)
+  for at, cell in cells {
+    invariant body.is_sized_like(@fullest) and body.is_within(@fullest)
+    invariant every each: Cell { body.has(each) == cells[..at].has(each) }
+
+    if not @fullest.has(cell) { return none }
+    body.add(cell)
+  }
+
+  piece = piece_at(body, start)
+  if piece.has_all(body) and piece.has_all(@solid) and has_symmetries(piece, @symmetries) {
+    piece
+  } else {
+    none
+  }
+}
+
 // Whether a body is one piece that obeys the marks and the symmetries.
 internal spec fn Layout.allows(self, body: Mask) -> Bool { is_one_piece(body) and @fits(body) }
 
