@@ -245,3 +245,11 @@ test "a cell that's off the grid is refused" {
   stray = Cell { x: each(-1, 1, Int.min_value(), Int.max_value()), y: 0 }
   expect Template.parse("#").restore([Cell { x: 0, y: 0 }, stray]) fails InvalidBody {}
 }
+
+test "a large template with thousands of solid cells to join" {
+  dotted = "#???".repeat(50) + "#\n"
+  drawing = (dotted + ("?".repeat(201) + "\n").repeat(3)).repeat(50) + dotted
+  template = Template.parse(drawing, [:quarter_turn])
+  child = template.grow(1, fill: 10).breed(template.grow(2), 3)
+  expect template.restore(child.body_cells()) == child
+}

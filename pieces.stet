@@ -147,3 +147,27 @@ proof fn images_stay_together(piece: Mask, mask: Mask, order: [Cell], kind: Symm
     prove touches(a, b) and touches(b, a)
   }
 }
+
+// However one piece is divided into two parts, some cell of one touches a cell of the other. This
+// checks the definition of is_one_piece against what it's for: nothing floats loose.
+internal proof fn no_part_floats_loose(mask: Mask, part: Set<Cell>, inside: Cell, outside: Cell) {
+  require is_one_piece(mask) and mask.has(inside) and mask.has(outside)
+  require part.has(inside) and not part.has(outside)
+  claim not is_cut_off(part, mask)
+
+  if is_cut_off(part, mask) {
+    prove every order: List<Cell> {
+      if lists(order, mask) and is_laid_touching(order) { part.has(inside) == part.has(outside) }
+    } by {
+      prove every i in 0..order.size { part.has(order[i]) == part.has(order[0]) }
+    }
+  }
+}
+
+spec fn is_cut_off(part: Set<Cell>, mask: Mask) -> Bool {
+  every a: Cell {
+    every b: Cell {
+      if mask.has(a) and mask.has(b) and touches(a, b) { part.has(a) == part.has(b) }
+    }
+  }
+}
