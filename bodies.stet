@@ -21,7 +21,7 @@ internal fn grow(layout: Layout, fill: Percent, edit rng: Rng) -> Mask {
   }
 
   var required = copy layout.solid
-  if required.cells().is_empty() {
+  if required.is_empty() {
     heart = choose_heart(wanted, layout.fullest, edit rng)
     add_with_twins(edit required, heart, layout.symmetries)
     add_with_twins(edit wanted, heart, layout.symmetries)
@@ -60,7 +60,7 @@ internal fn breed(
     if rng.below(100) < chance { add_with_twins(edit wanted, cell, layout.symmetries) }
   }
 
-  if required.cells().is_empty() {
+  if required.is_empty() {
     heart = choose_heart(wanted, inherited, edit rng)
     add_with_twins(edit required, heart, layout.symmetries)
     add_with_twins(edit wanted, heart, layout.symmetries)

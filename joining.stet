@@ -8,6 +8,7 @@ import ./symmetry { Symmetry, add_with_twins, is_symmetric }
 // Returns one piece with all the required cells, the bridges between them, and the wanted cells
 // that are joined to those. Bridges stay inside the limit, which has to connect the required cells.
 internal fn join(required: Mask, wanted: Mask, limit: Mask, symmetries: [Symmetry]) -> Mask {
+  require not required.is_empty() and wanted.has_all(required)
   proved require required.is_sized_like(limit) and wanted.is_sized_like(limit)
   proved require required.is_within(wanted) and wanted.is_within(limit)
   proved require is_symmetric(required, symmetries) and is_symmetric(wanted, symmetries)
@@ -16,7 +17,7 @@ internal fn join(required: Mask, wanted: Mask, limit: Mask, symmetries: [Symmetr
   claim required.is_within(result) and result.is_within(limit) and result.is_sized_like(limit)
 
   targets = required.cells()
-  root = targets.first() else panic("the caller requires at least one cell")
+  root = targets[0]
   var cells = copy wanted
 
   // A round of bridges links every target to the root or to one of its twins, and links at least

@@ -31,6 +31,8 @@ internal fn Mask.has(self, cell: Cell) -> Bool {
   0 <= cell.x < @width and 0 <= cell.y < @height and @rows[cell.y][cell.x]
 }
 
+internal fn Mask.is_empty(self) -> Bool { not @rows.any(row => row.has(true)) }
+
 internal fn Mask.add(edit self, cell: Cell) {
   require 0 <= cell.x < @width and 0 <= cell.y < @height
   claim @is_sized_like(old self)
