@@ -14,3 +14,16 @@
 5. A child keeps every body cell that both parents share, and obeys rules 1 to 3.
 6. The picture shows exactly the body, with an unbroken outline around it.
 7. The same template and seed always give me the same emblem.
+
+## Other rules
+- An optional cell is solid if a symmetry pairs it with a solid cell, and empty if with an empty one. A solid cell that's paired with an empty one is refused.
+- Symmetry applies to the body's shape. Colors stay where they were drawn, and shading follows the light.
+- Blank lines around a drawing are ignored. A space isn't a mark, and is refused.
+- A speck is a piece that isn't joined to the body. A hole stays, and is outlined.
+- Optional cells that can't be joined to the solid ones are never used. With no solid cell, only the largest connected area that has the symmetries is used, or the first in reading order on a tie.
+- Cells are added to join solid or shared cells, even at a fill of 0.
+- Only a seed's low 64 bits count.
+- Asking for a larger set, or giving it more patience, keeps the earlier members in order.
+- A child is the same whichever parent is first. Shared cells are never lost, so a line that's bred only within itself slowly fills out by mutation.
+- Two templates are the same if they have the same marks and list the same symmetries, in any order.
+- An error's message counts rows and columns from 1, and its data counts from 0.

@@ -253,3 +253,23 @@ test "a large template with thousands of solid cells to join" {
   child = template.grow(1, fill: 10).breed(template.grow(2), 3)
   expect template.restore(child.body_cells()) == child
 }
+
+// Users store seeds, so a change to these pictures would change their emblems too.
+test "the seeds in the README still give the same emblems" {
+  drawing = ".a?????a.\n??#####??\n?#D###D#?\n???###???\n.??aAa??.\n.?#...#?."
+  template = Template.parse(drawing, [:left_right])
+  child = template.grow(1).breed(template.grow(2), 3)
+  expect "{child}".lines() == [
+    "     .     ",
+    "  ...+...  ",
+    " .+++#+++. ",
+    ".#=@###@=#.",
+    " ..#=#=#.. ",
+    " .##.0.##. ",
+    "  .=...=.  ",
+    "   .   .   ",
+  ]
+
+  team = template.grow_set(count: 8, min_distance: 10, seed: 1)
+  expect team.size == 8 and team[0] == template.grow(1)
+}
