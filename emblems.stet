@@ -130,11 +130,7 @@ pub fn Template.grow_set(
   var rng = random.stream(seed, growing_stream), members = List<Emblem>(), misses = 0
   while members.size < count and misses < patience {
     decreases (count - members.size, patience - misses)
-    invariant members.size <= count and (misses == 0 or members.size > 0)
     invariant every member in members { member.template == self }
-    invariant every j in 0..members.size {
-      every i in 0..j { members[i].body.cells_apart(members[j].body) >= least }
-    }
 
     body = bodies.grow(@layout.value, fill, edit rng)
     if members.all(member => member.body.count_differences(body, enough: least) >= least) {

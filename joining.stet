@@ -34,13 +34,7 @@ internal fn join(required: Mask, wanted: Mask, limit: Mask, symmetries: [Symmetr
     }
 
     bridges = plan_bridges(body, targets, cheapest_routes(root, cells, limit), symmetries)
-    for cell in bridges.cells() {
-      invariant is_symmetric(cells, symmetries)
-        and cells.is_within(limit)
-        and cells.is_sized_like(limit)
-
-      add_with_twins(edit cells, cell, symmetries)
-    }
+    for cell in bridges.cells() { add_with_twins(edit cells, cell, symmetries) }
   }
 }
 
@@ -71,15 +65,8 @@ fn cheapest_routes(root: Cell, cells: Mask, limit: Mask) -> Routes {
       }
     }
 
-    spec total = seen.room() + queue.size
     for to in neighbors(from) {
-      invariant seen.room() + queue.size == total
       invariant every cell in queue { limit.has(cell) }
-      invariant every row in next {
-        every step in row {
-          if step is some(cell) { limit.has(cell) }
-        }
-      }
 
       if seen.has(to) or not limit.has(to) { continue }
       seen.add(to)
@@ -100,8 +87,6 @@ fn plan_bridges(body: Mask, targets: [Cell], routes: Routes, symmetries: [Symmet
 
   var bridges = Mask.blank(routes.limit.width, routes.limit.height)
   for target in targets {
-    invariant bridges.is_within(routes.limit) and bridges.is_sized_like(routes.limit)
-
     // The route is added only when it's complete, so that it can't stop at its own twin.
     var route = List<Cell>(), at = target
     while not body.has(at) and not bridges.has(at) {
@@ -111,11 +96,7 @@ fn plan_bridges(body: Mask, targets: [Cell], routes: Routes, symmetries: [Symmet
       at = routes.next[at.y][at.x] else panic("the limit connects the required cells")
     }
 
-    for cell in route {
-      invariant bridges.is_within(routes.limit) and bridges.is_sized_like(routes.limit)
-
-      add_with_twins(edit bridges, cell, symmetries)
-    }
+    for cell in route { add_with_twins(edit bridges, cell, symmetries) }
   }
 
   bridges

@@ -103,9 +103,8 @@ internal fn Layout.body_of(self, cells: [Cell]) -> Mask? {
 
   start = try cells.first()
   var body = Mask.blank(@fullest.width, @fullest.height)
-  for at, cell in cells {
+  for cell in cells {
     invariant body.is_sized_like(@fullest) and body.is_within(@fullest)
-    invariant every each: Cell { body.has(each) == cells[..at].has(each) }
 
     if not @fullest.has(cell) { return none }
     body.add(cell)

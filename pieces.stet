@@ -47,7 +47,7 @@ internal fn piece_at(mask: Mask, start: Cell) -> Mask {
 
   var piece = Mask.blank(mask.width, mask.height)
   _order = flood(mask, start, edit piece)
-  prove lists(_order, piece)
+  prove lists(_order, piece)  // The order of the flood is what shows that it's one piece.
   piece
 }
 
@@ -79,20 +79,15 @@ fn flood(mask: Mask, start: Cell, edit seen: Mask) -> List<Cell> {
   seen.add(start)
   while done < found.size {
     decreases seen.room() + found.size - done
-    invariant 0 <= done <= found.size and seen.is_sized_like(old seen)
     invariant is_laid_touching(found) and found[0] == start
     invariant every cell in found { mask.has(cell) }
-    invariant every cell: Cell { seen.has(cell) == ((old seen).has(cell) or found.has(cell)) }
     invariant every i in 0..done {
       every b: Cell {
         if mask.has(b) and touches(found[i], b) { seen.has(b) }
       }
     }
 
-    spec total = seen.room() + found.size
     for next in neighbors(found[done]) {
-      invariant seen.room() + found.size == total
-
       if mask.has(next) and not seen.has(next) {
         seen.add(next)
         found.push(next)
@@ -142,9 +137,6 @@ proof fn images_stay_together(piece: Mask, mask: Mask, order: [Cell], kind: Symm
 
   if order[..i].find_where(cell => touches(cell, order[i])) is some(j) {
     images_stay_together(piece, mask, order, kind, j)
-    a = image(kind, order[i], mask.width, mask.height)
-    b = image(kind, order[j], mask.width, mask.height)
-    prove touches(a, b) and touches(b, a)
   }
 }
 

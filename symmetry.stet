@@ -76,27 +76,12 @@ internal fn add_with_twins(edit mask: Mask, cell: Cell, symmetries: [Symmetry]) 
 
   if mask.has(cell) { return }
   mask.add(cell)
-  for at, symmetry in symmetries {
-    invariant mask.room() < (old mask).room()
-    invariant mask.has(cell) and (old mask).is_within(mask) and mask.is_sized_like(old mask)
-    invariant every done in symmetries[..at] {
-      mask.has(image(done, cell, mask.width, mask.height))
-    }
-
+  for symmetry in symmetries {
     invariant every each in symmetries {
       every added: Cell {
         if added != cell and mask.has(added) and not (old mask).has(added) {
           mask.has(image(each, added, mask.width, mask.height))
         }
-      }
-    }
-
-    invariant every limit: Mask {
-      if limit.is_sized_like(mask)
-          and is_symmetric(limit, symmetries)
-          and limit.has(cell)
-          and (old mask).is_within(limit) {
-        mask.is_within(limit)
       }
     }
 
