@@ -51,6 +51,7 @@ internal type Layout {
   // One cell from each group of optional twins, so that a group is decided just once.
   internal readonly choices: List<Cell>,
 }
+  claim @fullest.height == @marks.size and every row in @marks { row.size == @fullest.width }
   claim @solid.is_sized_like(@fullest) and @solid.is_within(@fullest)
   claim is_symmetric(@solid, @symmetries) and is_symmetric(@fullest, @symmetries)
   claim is_one_piece(@fullest)
