@@ -1,0 +1,109 @@
+// Users store seeds, so a change to anything that's pinned here would change their emblems too. If
+// one of these tests fails, mend the code and leave the pin.
+
+import codec
+import emblems { Cell, Emblem, Symmetry, Template }
+import sha256
+
+const dotted = "?????\n?#???\n??#??\n?????\n?????"
+const blank = "?????\n?????\n?????\n?????\n?????"
+
+// Writes a body as rows such as "#./##".
+fn shape(emblem: Emblem) -> Text {
+  rows = emblem.roles()
+  rows[1..rows.size - 1]
+    .map(row => row[1..row.size - 1].map(role => if role.is_body { "#" } else { "." }).join(""))
+    .join("/")
+}
+
+fn grown(drawing: Str, symmetries: [Symmetry]) -> Text {
+  shape(Template.parse(drawing, symmetries).grow(5))
+}
+
+test grown {
+  dotted, []                         => "...../.##.#/..###/...../....."
+  dotted, [:left_right]              => "...../.###./..#../.###./.###."
+  dotted, [:top_bottom]              => "...../.##.#/#####/.##.#/....."
+  dotted, [:half_turn]               => "...../.##.#/#####/#.##./....."
+  dotted, [:quarter_turn]            => "...../.###./.###./.###./....."
+  dotted, [:diagonal]                => "...../.##../.####/..#.#/..###"
+  dotted, [:antidiagonal]            => "...../.#.../###../.###./..#.."
+  dotted, [:left_right, :top_bottom] => "...../.###./..#../.###./....."
+  blank, []                          => "...../...../...../...../###.."
+  blank, [:left_right]               => "...../...../..#../..#../....."
+  blank, [:top_bottom]               => "...../...##/.###./...##/....."
+  blank, [:half_turn]                => "...../...##/.###./##.../....."
+  blank, [:quarter_turn]             => "#####/#...#/#...#/#...#/#####"
+  blank, [:diagonal]                 => "...../....#/..###/..##./.##.."
+  blank, [:antidiagonal]             => "...../...../#..../##.../.##.."
+  blank, [:left_right, :top_bottom]  => "#####/..#../..#../..#../#####"
+}
+
+test "other fills and seeds still give the same emblems" {
+  template = Template.parse(blank)
+  expect shape(template.grow(5, fill: 0)) == "...../...../...../...../.#..."
+  expect shape(template.grow(5, fill: 80)) == "###.#/##.##/.####/.#.##/###.#"
+  expect shape(template.grow(0)) == "...../.#.../###../#.#../###.."
+  expect shape(template.grow(-1)) == "...../.#.../#####/.#.##/...#."
+  expect shape(template.grow(Int.max_value())) == "#####/..#.#/..#.#/....#/....."
+  expect shape(template.grow(Int.min_value())) == ".##../.###./.##../.####/.#.#."
+}
+
+test "a seed still gives the same set" {
+  template = Template.parse(blank)
+  expect template.grow_set(5, min_distance: 12, seed: 5, fill: 70).map(shape) == [
+    "###../.#.../.##../.#.../###..",
+    ".###./##.##/#####/####./#.#..",
+    "....#/#.###/#####/#..##/#####",
+    "..##./..##./..###/..#../..###",
+    "..###/####./#.#../#..../##...",
+  ]
+
+  short = template.grow_set(1000, min_distance: 13, seed: 5)
+  expect short.size == 6 and shape(short[5]) == "##.##/.#.##/.####/##.#./##..."
+}
+
+test "a seed still gives the same child, whether or not its parents share a cell" {
+  template = Template.parse(blank)
+  expect shape(template.grow(1).breed(template.grow(2), 3)) == "...../...../...../.#.../###.."
+
+  left = template.restore(List.filled_by(5, y => Cell { x: 0, y }))
+  right = template.restore(List.filled_by(5, y => Cell { x: 4, y }))
+  expect shape(left.breed(right, 3)) == "...../#..../#..../...../....."
+}
+
+test "only a seed's low 64 bits count" (seed: Int, high: i32) {
+  template = Template.parse(blank)
+  wide = i128(seed) + i128(high) * (i128(u64.max_value()) + 1)
+  (mother, father) = (template.grow(1, fill: 70), template.grow(2, fill: 70))
+  expect template.grow(wide) == template.grow(seed)
+  expect template.grow_set(3, 1, wide) == template.grow_set(3, 1, seed)
+  expect mother.breed(father, wide) == mother.breed(father, seed)
+}
+
+// Hashes some hundreds of a drawing's pictures, which reach the ties that a few examples miss, such
+// as which cell a body is built around and which way a bridge goes.
+fn fingerprint(drawing: Str) -> Text {
+  var hash = sha256.Sha256.new()
+  var lists: List<List<Symmetry>> = [[], [:left_right, :top_bottom], [:left_right, :diagonal]]
+  for kind in Symmetry.all { lists.push([kind]) }
+  for seed, symmetries in lists {
+    template = Template.parse(drawing, symmetries)
+    for fill in 0..=60 by 20 {
+      members = template.grow_set(5, min_distance: 4, seed: seed, fill: fill, patience: 10)
+      stranger = template.grow(-seed - 1, fill)
+      for i, member in members {
+        hash.add("{member}{member.breed(stranger, i)}{member.breed(stranger, i, mutation: 40)}")
+      }
+    }
+  }
+
+  codec.hex(hash.digest()[..8])
+}
+
+test fingerprint {
+  blank  => "c0cb64ba58b36670"
+  dotted => "31bd904dcbe5fc9e"
+  "???????\n?a???a?\n??...??\n?d...d?\n??...??\n?a???a?\n???????" => "a20f971c1a3d7c1e"
+  "#??????\n???????\n??.????\n???D???\n???????\n?aa??A?\n???????" => "124bcbe63b30950f"
+}
