@@ -200,6 +200,61 @@ test "the members of a set are distinct, and as far apart as requested" {
   }
 }
 
+// Grows more tries than the set could need, and then picks its members out of them by position.
+fn model_set(
+  template: Template,
+  count: Size,
+  least: Size,
+  seed: Int,
+  fill: Percent,
+  patience: Tries,
+) -> List<Emblem> {
+  var rng = random.new(seed), members = List<Emblem>(), last_kept = 0
+  tries = List.filled_by(count * patience, _ => {
+    Emblem { body: bodies.grow(template.layout.value, fill, edit rng), template }
+  })
+
+  for at, candidate in tries {
+    is_far =
+      members.all(member => member != candidate and model_distance(member, candidate) >= least)
+    if is_far and at <= last_kept + patience {
+      members.push(candidate)
+      last_kept = at
+    }
+  }
+
+  members.first_items(count)
+}
+
+test "a set keeps each try that's far enough, and gives up only after patience misses in a row" {
+  (min_distance, fill, patience) = (each(0, 3, 4), each(30, 80), each(1, 2, 5))
+  template = Template.parse("????\n####\n????")
+  for seed in 0..10 {
+    expect template.grow_set(8, min_distance, seed, fill, patience)
+      == model_set(template, 8, min_distance, seed, fill, patience)
+  }
+}
+
+test "a set starts with the emblem of its seed and fill" (seed: i128, fill: Percent) {
+  expect creatures().grow_set(3, 1, seed, fill, patience: 5)[0] == creatures().grow(seed, fill)
+}
+
+test "every member of a set has about the fill that was asked for" {
+  fill = each(10, 50, 85)
+  members = combs().grow_set(5, min_distance: 1, seed: 1, fill: fill)
+  expect members.size == 5
+  for member in members {
+    teeth = member.body_cells().size - 400
+    expect (100 * teeth / 400 - fill).abs() <= 7
+  }
+}
+
+test "by default a set is half filled, and waits for 1000 misses" {
+  template = Template.parse("?????\n#####\n?????")
+  expect template.grow_set(2000, 1, seed: 1)
+    == template.grow_set(2000, 1, 1, fill: 50, patience: 1000)
+}
+
 test "a set is full when there's plenty of room" {
   expect creatures().grow_set(100, min_distance: 8, seed: 1).size == 100
 }
