@@ -126,13 +126,28 @@ pub fn Template.grow_set(
     }
   }
 
+  // Every try is grown with the requested fill, and each one that's far enough away is kept.
+  claim before bodies.grow(_, chance, _) { chance == fill }
+  claim result.map(member => member.body) == sifted(tries(), max(min_distance, 1))
+
+  // A set is short only if its last patience tries all missed, and no try is made after those.
+  claim result.size == count or misses_at_end(tries(), max(min_distance, 1)) == patience
+  claim before bodies.grow { misses_at_end(tries(), max(min_distance, 1)) < patience }
+
   least = max(min_distance, 1)
   var rng = random.stream(seed, growing_stream), members = List<Emblem>(), misses = 0
   while members.size < count and misses < patience {
     decreases (count - members.size, patience - misses)
     invariant every member in members { member.template == self }
+    invariant members.map(member => member.body) == sifted(tries(), least)
+    invariant misses == misses_at_end(tries(), least) and misses <= patience
 
+    spec earlier = tries()
     body = bodies.grow(@layout.value, fill, edit rng)
+    prove tries() == earlier + [body]
+    proof one_more_try(earlier, body, least)
+    prove is_far_from(sifted(earlier, least), body, least)
+      == every member in members { member.body.cells_apart(body) >= least }
     if members.all(member => member.body.count_differences(body, enough: least) >= least) {
       members.push(Emblem { body, template: self })
       misses = 0
@@ -142,6 +157,41 @@ pub fn Template.grow_set(
   }
 
   members
+}
+
+// The bodies that have been grown so far in this call.
+spec fn tries() -> [Mask] { bodies.grow.calls.filter_map(call => call.result) }
+
+// The tries that are far enough from all that were kept before them.
+spec fn sifted(tried: [Mask], least: Int) -> [Mask] {
+  latest = tried.last() else return []
+  kept = sifted(tried[..tried.size - 1], least)
+  if is_far_from(kept, latest, least) { kept + [latest] } else { kept }
+}
+
+// How many tries have been made since one was kept.
+spec fn misses_at_end(tried: [Mask], least: Int) -> Int {
+  latest = tried.last() else return 0
+  earlier = tried[..tried.size - 1]
+  if is_far_from(sifted(earlier, least), latest, least) {
+    0
+  } else {
+    misses_at_end(earlier, least) + 1
+  }
+}
+
+spec fn is_far_from(kept: [Mask], body: Mask, least: Int) -> Bool {
+  every other in kept { other.cells_apart(body) >= least }
+}
+
+proof fn one_more_try(tried: [Mask], body: Mask, least: Int) {
+  spec kept = sifted(tried, least)
+  claim if is_far_from(kept, body, least) {
+    sifted(tried + [body], least) == kept + [body] and misses_at_end(tried + [body], least) == 0
+  } else {
+    sifted(tried + [body], least) == kept
+      and misses_at_end(tried + [body], least) == misses_at_end(tried, least) + 1
+  }
 }
 
 // Counts the cells that are in one body and not in the other.
