@@ -9,6 +9,7 @@ import ./layout as layouts
 import ./layout { Layout }
 import ./mask { Mask }
 import ./picture
+import ./pieces { lists }
 import ./symmetry
 
 pub type Cell = mask.Cell
@@ -230,6 +231,15 @@ pub fn Template.restore(self, cells: [Cell]) -> Emblem fails InvalidBody {
     result.template == self and every cell: Cell { result.body.has(cell) == cells.has(cell) }
   }
 
+  // Any emblem of this template comes back the same, however it was made.
+  claim every saved: Emblem {
+    if saved.template == self and lists(cells, saved.body) { succeeds and result == saved }
+  }
+
   body = @layout.body_of(cells) else fail InvalidBody {}
   Emblem { body, template: self }
+}
+
+pub proof fn restore_undoes_body_cells(emblem: Emblem) {
+  claim emblem.template.restore(emblem.body_cells()) == emblem
 }

@@ -1,7 +1,7 @@
 // Reads a template, and refuses one that no body could obey.
 
-import ./mask { Cell, Mask }
-import ./pieces { is_one_piece, largest_first, piece_at }
+import ./mask { Cell, Mask, same_cells_are_equal }
+import ./pieces { is_never_blank, is_one_piece, largest_first, lists, piece_at, stays_in_piece }
 import ./symmetry { Symmetry, add_with_twins, has_symmetries, image, is_symmetric, with_twins }
 
 internal type Presence = solid | optional | empty
@@ -102,16 +102,34 @@ internal fn Layout.body_of(self, cells: [Cell]) -> Mask? {
     @allows(body) and every cell: Cell { body.has(cell) == cells.has(cell) }
   }
 
+  claim every saved: Mask {
+    if @allows(saved) and lists(cells, saved) { result == saved }
+  }
+
+  prove every saved: Mask {
+    if @allows(saved) and lists(cells, saved) { cells.size > 0 }
+  } by {
+    is_never_blank(saved)
+  }
+
   start = try cells.first()
   var body = Mask.blank(@fullest.width, @fullest.height)
-  for cell in cells {
+  for done, cell in cells {
     invariant body.is_sized_like(@fullest) and body.is_within(@fullest)
+    invariant lists(cells[..done], body)
 
     if not @fullest.has(cell) { return none }
     body.add(cell)
   }
 
   piece = piece_at(body, start)
+  prove every saved: Mask {
+    if @allows(saved) and lists(cells, saved) { piece == saved }
+  } by {
+    stays_in_piece(saved, piece, body, start)
+    same_cells_are_equal(piece, saved)
+  }
+
   if piece.has_all(body) and piece.has_all(@solid) and has_symmetries(piece, @symmetries) {
     piece
   } else {

@@ -140,3 +140,19 @@ internal spec fn Mask.room(self) -> Int {
 
   @rows.sum(row => row.count(is_set => not is_set))
 }
+
+internal proof fn same_cells_are_equal(a: Mask, b: Mask) {
+  require a.is_sized_like(b) and a.is_within(b) and b.is_within(a)
+  claim a == b
+
+  prove every y in 0..a.height { a.rows[y] == b.rows[y] } by {
+    prove every x in 0..a.width { a.rows[y][x] == b.rows[y][x] } by {
+      agree_at(a, b, Cell { x, y })
+    }
+  }
+}
+
+proof fn agree_at(a: Mask, b: Mask, cell: Cell) {
+  require a.is_within(b) and b.is_within(a)
+  claim a.has(cell) == b.has(cell)
+}

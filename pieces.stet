@@ -13,7 +13,7 @@ internal spec fn is_one_piece(mask: Mask) -> Bool {
   any order: List<Cell> { lists(order, mask) and is_laid_touching(order) }
 }
 
-spec fn lists(order: [Cell], mask: Mask) -> Bool {
+internal spec fn lists(order: [Cell], mask: Mask) -> Bool {
   every cell: Cell { mask.has(cell) == order.has(cell) }
 }
 
@@ -98,6 +98,41 @@ fn flood(mask: Mask, start: Cell, edit seen: Mask) -> List<Cell> {
   }
 
   found
+}
+
+internal proof fn is_never_blank(mask: Mask) {
+  require is_one_piece(mask)
+  claim any cell: Cell { mask.has(cell) }
+
+  prove every order: List<Cell> {
+    if lists(order, mask) and is_laid_touching(order) { mask.has(order[0]) }
+  }
+}
+
+// If a connected part of a mask has one cell in a piece, it lies wholly in that piece.
+internal proof fn stays_in_piece(part: Mask, piece: Mask, mask: Mask, shared: Cell) {
+  require is_one_piece(part) and part.is_within(mask) and is_whole(piece, mask)
+  require part.has(shared) and piece.has(shared)
+  claim part.is_within(piece)
+
+  prove every order: List<Cell> {
+    if lists(order, part) and is_laid_touching(order) { part.is_within(piece) }
+  } by {
+    prove every i in 0..order.size { piece.has(order[i]) == piece.has(order[0]) } by {
+      cells_stay_together(piece, mask, order, i)
+    }
+  }
+}
+
+proof fn cells_stay_together(piece: Mask, mask: Mask, order: [Cell], i: Int) {
+  require is_laid_touching(order) and is_whole(piece, mask) and 0 <= i < order.size
+  require every cell in order { mask.has(cell) }
+  claim piece.has(order[i]) == piece.has(order[0])
+  decreases i
+
+  if order[..i].find_where(cell => touches(cell, order[i])) is some(j) {
+    cells_stay_together(piece, mask, order, j)
+  }
 }
 
 // A piece of a symmetric mask is symmetric if it has the twins of any one of its cells.
