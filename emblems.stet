@@ -5,6 +5,7 @@ pub module
 import random
 
 import ./bodies
+import ./drawings { letters_of, obeys }
 import ./layout as layouts
 import ./layout { Layout }
 import ./mask { Mask }
@@ -63,8 +64,18 @@ pub InvalidBody is Shown {
 // Draw the whole shape, and not just half of it. An optional cell follows a solid or empty cell
 // that a symmetry pairs it with.
 pub fn Template.parse(drawing: Str, symmetries: [Symmetry] = []) -> Template fails TemplateError {
+  spec letters = letters_of(drawing)
+
+  // It has the symmetries that were asked for, and no others.
   claim if succeeds {
-    every kind in symmetries { result.layout.symmetries.has(kind) }
+    every kind: Symmetry { result.layout.symmetries.has(kind) == symmetries.has(kind) }
+  }
+
+  // Every emblem of the template obeys the drawing.
+  claim if succeeds {
+    every emblem: Emblem {
+      if emblem.template == result { obeys(emblem.body, letters, symmetries) }
+    }
   }
 
   Template { layout: Frozen.of(Layout.parse(drawing, symmetries)) }

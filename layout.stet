@@ -1,5 +1,6 @@
 // Reads a template, and refuses one that no body could obey.
 
+import ./drawings { is_drawn, is_solid, letters_of, obeys }
 import ./mask { Cell, Mask, same_cells_are_equal }
 import ./pieces { is_never_blank, is_one_piece, largest_first, lists, piece_at, stays_in_piece }
 import ./symmetry { Symmetry, add_with_twins, has_symmetries, image, is_symmetric, with_twins }
@@ -68,8 +69,15 @@ internal type Layout {
 pub Layout is Equal
 
 internal fn Layout.parse(drawing: Str, symmetries: [Symmetry] = []) -> Layout fails TemplateError {
+  spec letters = letters_of(drawing)
   claim if succeeds {
-    every kind in symmetries { result.symmetries.has(kind) }
+    every kind: Symmetry { result.symmetries.has(kind) == symmetries.has(kind) }
+  }
+
+  claim if succeeds {
+    every body: Mask {
+      if result.allows(body) { obeys(body, letters, symmetries) }
+    }
   }
 
   marks = read_marks(drawing)
@@ -153,17 +161,41 @@ spec fn is_marked(marks: [List<Mark>], cell: Cell, presence: Presence) -> Bool {
     and marks[cell.y][cell.x].presence == presence
 }
 
+spec fn spells(letters: [List<Int>], marks: [List<Mark>]) -> Bool {
+  letters.size == marks.size and every y in 0..marks.size {
+    letters[y].size == marks[y].size
+      and every x in 0..marks[y].size { stands_for(letters[y][x], marks[y][x]) }
+  }
+}
+
+spec fn stands_for(letter: Int, mark: Mark) -> Bool {
+  match (mark.presence, mark.color) {
+    (:empty, _) => letter == '.'
+    (:solid, :main) => letter == '#'
+    (:solid, :accent) => letter == 'A'
+    (:solid, :detail) => letter == 'D'
+    (:optional, :main) => letter == '?'
+    (:optional, :accent) => letter == 'a'
+    (:optional, :detail) => letter == 'd'
+  }
+}
+
 fn read_marks(drawing: Str) -> List<List<Mark>> fails TemplateError {
   claim if succeeds {
     every row in result { row.size == result[0].size }
   }
 
+  claim if succeeds { spells(letters_of(drawing), result) }
+
   var rows = List<List<Mark>>()
   for y, line in drawing.trim_chars(line_breaks).lines() {
     invariant every row in rows { row.size == rows[0].size }
+    invariant spells(letters_of(drawing)[..y], rows)
 
     var row = List<Mark>()
     for x, letter in line.char_list() {
+      invariant row.size == x and every i in 0..x { stands_for(utf8_chars(line)[i], row[i]) }
+
       row.push(read_mark(letter) else fail :unknown_mark(Cell { x, y }))
     }
 

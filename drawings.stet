@@ -1,0 +1,36 @@
+// Says what a drawing asks of a body, in the drawing's own letters. Only claims use this. They
+// judge the code in layout.stet by it, so the two mustn't share their reading of the letters.
+
+import ./mask { Cell, Mask }
+import ./pieces { is_one_piece }
+import ./symmetry { Symmetry, is_symmetric }
+
+const line_ends = ascii_set("\r\n")
+
+// The code points of each row.
+internal spec fn letters_of(drawing: Str) -> [List<Int>] {
+  drawing.trim_chars(line_ends).lines().map(line => utf8_chars(line))
+}
+
+// Whether the drawing has one of these letters at a cell.
+internal spec fn is_drawn(letters: [List<Int>], cell: Cell, options: [Int]) -> Bool {
+  0 <= cell.y < letters.size
+    and 0 <= cell.x < letters[cell.y].size
+    and options.has(letters[cell.y][cell.x])
+}
+
+internal spec fn is_solid(letters: [List<Int>], cell: Cell) -> Bool {
+  is_drawn(letters, cell, ['#', 'A', 'D'])
+}
+
+// A body is one piece on the drawing's grid, with the symmetries, every solid cell and no empty
+// one.
+internal spec fn obeys(body: Mask, letters: [List<Int>], symmetries: [Symmetry]) -> Bool {
+  body.height == letters.size
+    and every row in letters { row.size == body.width }
+    and is_one_piece(body)
+    and is_symmetric(body, symmetries)
+    and every cell: Cell {
+      if not is_drawn(letters, cell, ['?', 'a', 'd']) { body.has(cell) == is_solid(letters, cell) }
+    }
+}
