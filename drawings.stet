@@ -23,6 +23,10 @@ internal spec fn is_solid(letters: [List<Int>], cell: Cell) -> Bool {
   is_drawn(letters, cell, ['#', 'A', 'D'])
 }
 
+internal spec fn has_solid(letters: [List<Int>]) -> Bool {
+  any cell: Cell { is_solid(letters, cell) }
+}
+
 // A body is one piece on the drawing's grid, with the symmetries, every solid cell and no empty
 // one.
 internal spec fn obeys(body: Mask, letters: [List<Int>], symmetries: [Symmetry]) -> Bool {

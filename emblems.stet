@@ -5,7 +5,7 @@ pub module
 import random
 
 import ./bodies
-import ./drawings { letters_of, obeys }
+import ./drawings { has_solid, letters_of, obeys }
 import ./layout as layouts
 import ./layout { Layout }
 import ./mask { Mask }
@@ -75,6 +75,17 @@ pub fn Template.parse(drawing: Str, symmetries: [Symmetry] = []) -> Template fai
   claim if succeeds {
     every emblem: Emblem {
       if emblem.template == result { obeys(emblem.body, letters, symmetries) }
+    }
+  }
+
+  // It asks for nothing more than the drawing does, except that with no solid cell, a body has to
+  // be in the one area that it chose.
+  claim if succeeds {
+    every body: Mask {
+      if obeys(body, letters, symmetries)
+          and (has_solid(letters) or body.overlaps(result.layout.fullest)) {
+        result.layout.allows(body)
+      }
     }
   }
 

@@ -1,9 +1,12 @@
 // Reads a template, and refuses one that no body could obey.
 
-import ./drawings { is_drawn, is_solid, letters_of, obeys }
+import ./drawings { has_solid, is_drawn, is_solid, letters_of, obeys }
 import ./mask { Cell, Mask, same_cells_are_equal }
 import ./pieces { is_never_blank, is_one_piece, largest_first, lists, piece_at, stays_in_piece }
-import ./symmetry { Symmetry, add_with_twins, has_symmetries, image, is_symmetric, with_twins }
+import ./symmetry {
+  Symmetry, add_with_twins, complement_is_symmetric, has_symmetries, image, is_symmetric,
+  with_twins,
+}
 
 internal type Presence = solid | optional | empty
 internal type Color = main | accent | detail
@@ -80,6 +83,15 @@ internal fn Layout.parse(drawing: Str, symmetries: [Symmetry] = []) -> Layout fa
     }
   }
 
+  claim if succeeds {
+    every body: Mask {
+      if obeys(body, letters, symmetries)
+          and (has_solid(letters) or body.overlaps(result.fullest)) {
+        result.allows(body)
+      }
+    }
+  }
+
   marks = read_marks(drawing)
   height = marks.size
   width = marks.first()?.size else fail :no_connected_body
@@ -90,13 +102,30 @@ internal fn Layout.parse(drawing: Str, symmetries: [Symmetry] = []) -> Layout fa
   // Order and repeats don't make a different template.
   kinds = Symmetry.all.filter(kind => symmetries.has(kind))
   drawn_solid = cells_marked(marks, width, :solid)
-  empty = with_twins(cells_marked(marks, width, :empty), kinds)
+  drawn_empty = cells_marked(marks, width, :empty)
+  empty = with_twins(drawn_empty, kinds)
+
+  // What's outside a body is symmetric too, so it has every twin of an empty cell.
+  prove every body: Mask {
+    if obeys(body, letters, symmetries) { not body.overlaps(empty) }
+  } by {
+    complement_is_symmetric(body, kinds)
+    prove drawn_empty.is_within(body.complement())
+    prove empty.is_within(body.complement())
+  }
+
   for cell in drawn_solid.cells() {
     if empty.has(cell) { fail :breaks_symmetry(cell) }
   }
 
   solid = with_twins(drawn_solid, kinds)
-  allowed = Mask.of(width, height, cell => not empty.has(cell))
+  allowed = empty.complement()
+  prove every body: Mask {
+    if obeys(body, letters, symmetries) { is_body_between(body, solid, allowed, kinds) }
+  } by {
+    prove drawn_solid.is_within(body) and is_symmetric(body, kinds) and body.is_sized_like(solid)
+  }
+
   fullest = largest_body(allowed, solid, kinds) else fail :no_connected_body
   choices = find_choices(fullest, solid, kinds)
   Layout { marks, symmetries: kinds, solid, fullest, choices }
@@ -134,7 +163,7 @@ internal fn Layout.body_of(self, cells: [Cell]) -> Mask? {
   prove every saved: Mask {
     if @allows(saved) and lists(cells, saved) { piece == saved }
   } by {
-    stays_in_piece(saved, piece, body, start)
+    stays_in_piece(saved, piece, body)
     same_cells_are_equal(piece, saved)
   }
 
@@ -216,18 +245,35 @@ fn cells_marked(marks: [List<Mark>], width: Size, presence: Presence) -> Mask {
   Mask.of(width, marks.size, cell => marks[cell.y][cell.x].presence == presence)
 }
 
+spec fn is_body_between(body: Mask, least: Mask, most: Mask, symmetries: [Symmetry]) -> Bool {
+  is_one_piece(body)
+    and is_symmetric(body, symmetries)
+    and body.is_sized_like(most)
+    and least.is_within(body)
+    and body.is_within(most)
+}
+
 // Any body lies in one piece of the allowed cells, and that piece is then a body too.
 fn largest_body(allowed: Mask, solid: Mask, symmetries: [Symmetry]) -> Mask? {
-  claim if result is some(body) {
-    is_one_piece(body)
-      and is_symmetric(body, symmetries)
-      and body.is_sized_like(allowed)
-      and solid.is_within(body)
-      and body.is_within(allowed)
+  claim if result is some(largest) { is_body_between(largest, solid, allowed, symmetries) }
+  claim if result is some(largest) {
+    every body: Mask {
+      if is_one_piece(body) and body.is_within(allowed) and body.overlaps(largest) {
+        body.is_within(largest)
+      }
+    }
   }
 
   start = try (solid.cells().first() else cell_of_largest_symmetric_piece(allowed, symmetries))
   piece = piece_at(allowed, start)
+  prove every body: Mask {
+    if is_one_piece(body) and body.is_within(allowed) and body.overlaps(piece) {
+      body.is_within(piece)
+    }
+  } by {
+    stays_in_piece(body, piece, allowed)
+  }
+
   if has_symmetries(piece, symmetries) and piece.has_all(solid) { piece } else { none }
 }
 

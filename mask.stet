@@ -81,6 +81,13 @@ internal fn Mask.intersection(self, other: Mask) -> Mask {
   Mask.of(@width, @height, cell => @has(cell) and other.has(cell))
 }
 
+internal fn Mask.complement(self) -> Mask {
+  claim result.is_sized_like(self)
+  claim every cell: Cell { result.has(cell) == (@is_on_grid(cell) and not @has(cell)) }
+
+  Mask.of(@width, @height, cell => not @has(cell))
+}
+
 // Counts the cells that are in just one of the masks, but may stop once it has found enough.
 internal fn Mask.count_differences(self, other: Mask, enough: Int? = none) -> Int {
   proved require @is_sized_like(other)
@@ -120,6 +127,14 @@ spec fn Mask.cells_apart_in_row(self, other: Mask, y: Int) -> Int {
   claim result >= 0
 
   range_list(0, @width).count(x => @has(Cell { x, y }) != other.has(Cell { x, y }))
+}
+
+internal spec fn Mask.is_on_grid(self, cell: Cell) -> Bool {
+  0 <= cell.x < @width and 0 <= cell.y < @height
+}
+
+internal spec fn Mask.overlaps(self, other: Mask) -> Bool {
+  any cell: Cell { @has(cell) and other.has(cell) }
 }
 
 internal spec fn Mask.is_within(self, other: Mask) -> Bool {

@@ -110,9 +110,9 @@ internal proof fn is_never_blank(mask: Mask) {
 }
 
 // If a connected part of a mask has one cell in a piece, it lies wholly in that piece.
-internal proof fn stays_in_piece(part: Mask, piece: Mask, mask: Mask, shared: Cell) {
+internal proof fn stays_in_piece(part: Mask, piece: Mask, mask: Mask) {
   require is_one_piece(part) and part.is_within(mask) and is_whole(piece, mask)
-  require part.has(shared) and piece.has(shared)
+  require part.overlaps(piece)
   claim part.is_within(piece)
 
   prove every order: List<Cell> {

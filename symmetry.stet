@@ -21,6 +21,11 @@ internal spec fn is_symmetric(mask: Mask, symmetries: [Symmetry]) -> Bool {
   }
 }
 
+// Whether each symmetry takes the mask's grid onto itself.
+internal spec fn suits(mask: Mask, symmetries: [Symmetry]) -> Bool {
+  mask.width == mask.height or every symmetry in symmetries { not symmetry.needs_square }
+}
+
 // Returns where a symmetry takes a cell, on a grid of this size.
 internal fn image(symmetry: Symmetry, cell: Cell, width: Size, height: Size) -> Cell {
   require 0 <= cell.x < width and 0 <= cell.y < height
@@ -93,8 +98,35 @@ internal fn add_with_twins(edit mask: Mask, cell: Cell, symmetries: [Symmetry]) 
 // Returns the smallest symmetric mask that has all of this one.
 internal fn with_twins(mask: Mask, symmetries: [Symmetry]) -> Mask {
   claim mask.is_within(result) and result.is_sized_like(mask) and is_symmetric(result, symmetries)
+  claim every limit: Mask {
+    if limit.is_sized_like(mask) and is_symmetric(limit, symmetries) and mask.is_within(limit) {
+      result.is_within(limit)
+    }
+  }
 
   var whole = Mask.blank(mask.width, mask.height)
   for cell in mask.cells() { add_with_twins(edit whole, cell, symmetries) }
   whole
+}
+
+// Doing any symmetry four times brings a cell back, so none takes a cell into a symmetric mask from
+// outside it.
+internal proof fn complement_is_symmetric(mask: Mask, symmetries: [Symmetry]) {
+  require is_symmetric(mask, symmetries) and suits(mask, symmetries)
+  claim is_symmetric(mask.complement(), symmetries)
+
+  prove every kind in symmetries {
+    every cell: Cell {
+      if mask.is_on_grid(cell) and mask.has(image(kind, cell, mask.width, mask.height)) {
+        mask.has(cell)
+      }
+    }
+  } by {
+    spec once = image(kind, cell, mask.width, mask.height)
+    spec twice = image(kind, once, mask.width, mask.height)
+    prove mask.has(twice)
+    spec thrice = image(kind, twice, mask.width, mask.height)
+    prove mask.has(thrice)
+    prove image(kind, thrice, mask.width, mask.height) == cell
+  }
 }
