@@ -12,6 +12,22 @@ internal spec fn letters_of(drawing: Str) -> [List<Int>] {
   drawing.trim_chars(line_ends).lines().map(line => utf8_chars(line))
 }
 
+// A drawing is a rectangle of known letters, and a square if a symmetry needs one.
+internal spec fn is_well_formed(letters: [List<Int>], symmetries: [Symmetry]) -> Bool {
+  is_legible(letters) and every kind in symmetries {
+    if kind is :quarter_turn | :diagonal | :antidiagonal {
+      every row in letters { row.size == letters.size }
+    }
+  }
+}
+
+internal spec fn is_legible(letters: [List<Int>]) -> Bool {
+  every row in letters {
+    row.size == letters[0].size
+      and every letter in row { letter is '.' | '#' | '?' | 'A' | 'a' | 'D' | 'd' }
+  }
+}
+
 // Whether the drawing has one of these letters at a cell.
 internal spec fn is_drawn(letters: [List<Int>], cell: Cell, options: [Int]) -> Bool {
   0 <= cell.y < letters.size

@@ -5,7 +5,7 @@ pub module
 import random
 
 import ./bodies
-import ./drawings { has_solid, letters_of, obeys }
+import ./drawings { has_solid, is_well_formed, letters_of, obeys }
 import ./layout as layouts
 import ./layout { Layout }
 import ./mask { Mask }
@@ -65,6 +65,10 @@ pub InvalidBody is Shown {
 // that a symmetry pairs it with.
 pub fn Template.parse(drawing: Str, symmetries: [Symmetry] = []) -> Template fails TemplateError {
   spec letters = letters_of(drawing)
+
+  // A well-formed drawing is refused only if no body obeys it.
+  claim succeeds
+    == (is_well_formed(letters, symmetries) and any body: Mask { obeys(body, letters, symmetries) })
 
   // It has the symmetries that were asked for, and no others.
   claim if succeeds {

@@ -1,8 +1,11 @@
 // Reads a template, and refuses one that no body could obey.
 
-import ./drawings { has_solid, is_drawn, is_solid, letters_of, obeys }
+import ./drawings { is_legible, is_well_formed, has_solid, is_drawn, is_solid, letters_of, obeys }
 import ./mask { Cell, Mask, same_cells_are_equal }
-import ./pieces { is_never_blank, is_one_piece, largest_first, lists, piece_at, stays_in_piece }
+import ./pieces {
+  is_never_blank, is_piece_of, is_whole, piece_is_symmetric, is_one_piece, largest_first, lists,
+  piece_at, stays_in_piece,
+}
 import ./symmetry {
   Symmetry, add_with_twins, complement_is_symmetric, has_symmetries, image, is_symmetric,
   with_twins,
@@ -73,6 +76,8 @@ pub Layout is Equal
 
 internal fn Layout.parse(drawing: Str, symmetries: [Symmetry] = []) -> Layout fails TemplateError {
   spec letters = letters_of(drawing)
+  claim succeeds
+    == (is_well_formed(letters, symmetries) and any body: Mask { obeys(body, letters, symmetries) })
   claim if succeeds {
     every kind: Symmetry { result.symmetries.has(kind) == symmetries.has(kind) }
   }
@@ -120,6 +125,8 @@ internal fn Layout.parse(drawing: Str, symmetries: [Symmetry] = []) -> Layout fa
 
   solid = with_twins(drawn_solid, kinds)
   allowed = empty.complement()
+  proof complement_is_symmetric(empty, kinds)
+  prove drawn_solid.is_within(allowed)
   prove every body: Mask {
     if obeys(body, letters, symmetries) { is_body_between(body, solid, allowed, kinds) }
   } by {
@@ -127,6 +134,7 @@ internal fn Layout.parse(drawing: Str, symmetries: [Symmetry] = []) -> Layout fa
   }
 
   fullest = largest_body(allowed, solid, kinds) else fail :no_connected_body
+  prove obeys(fullest, letters, symmetries)
   choices = find_choices(fullest, solid, kinds)
   Layout { marks, symmetries: kinds, solid, fullest, choices }
 }
@@ -214,6 +222,7 @@ fn read_marks(drawing: Str) -> List<List<Mark>> fails TemplateError {
     every row in result { row.size == result[0].size }
   }
 
+  claim succeeds == is_legible(letters_of(drawing))
   claim if succeeds { spells(letters_of(drawing), result) }
 
   var rows = List<List<Mark>>()
@@ -246,15 +255,23 @@ fn cells_marked(marks: [List<Mark>], width: Size, presence: Presence) -> Mask {
 }
 
 spec fn is_body_between(body: Mask, least: Mask, most: Mask, symmetries: [Symmetry]) -> Bool {
+  least.is_within(body) and is_body_in(body, most, symmetries)
+}
+
+spec fn is_body_in(body: Mask, most: Mask, symmetries: [Symmetry]) -> Bool {
   is_one_piece(body)
     and is_symmetric(body, symmetries)
     and body.is_sized_like(most)
-    and least.is_within(body)
     and body.is_within(most)
 }
 
 // Any body lies in one piece of the allowed cells, and that piece is then a body too.
 fn largest_body(allowed: Mask, solid: Mask, symmetries: [Symmetry]) -> Mask? {
+  proved require is_symmetric(allowed, symmetries) and solid.is_within(allowed)
+  claim every body: Mask {
+    if is_body_between(body, solid, allowed, symmetries) { result is not none }
+  }
+
   claim if result is some(largest) { is_body_between(largest, solid, allowed, symmetries) }
   claim if result is some(largest) {
     every body: Mask {
@@ -274,17 +291,81 @@ fn largest_body(allowed: Mask, solid: Mask, symmetries: [Symmetry]) -> Mask? {
     stays_in_piece(body, piece, allowed)
   }
 
+  prove every body: Mask {
+    if is_body_in(body, allowed, symmetries) and body.has(start) {
+      is_symmetric(piece, symmetries) and body.is_within(piece)
+    }
+  } by {
+    stays_in_piece(body, piece, allowed)
+    piece_is_symmetric(piece, allowed, start, symmetries)
+  }
+
   if has_symmetries(piece, symmetries) and piece.has_all(solid) { piece } else { none }
 }
 
 // A symmetry of the mask takes each piece to a whole piece, so one cell shows where that goes.
 fn cell_of_largest_symmetric_piece(mask: Mask, symmetries: [Symmetry]) -> Cell? {
-  for piece in largest_first(mask) {
+  proved require is_symmetric(mask, symmetries)
+  claim if result is some(cell) {
+    any body: Mask { is_body_in(body, mask, symmetries) and body.has(cell) }
+  } else {
+    every body: Mask { not is_body_in(body, mask, symmetries) }
+  }
+
+  prove every body: Mask {
+    if is_body_in(body, mask, symmetries) {
+      any cell: Cell { body.has(cell) }
+    }
+  } by {
+    is_never_blank(body)
+  }
+
+  found = largest_first(mask)
+  for done, piece in found {
+    invariant every body: Mask {
+      every cell: Cell {
+        if is_body_in(body, mask, symmetries) and body.has(cell) {
+          every i in 0..done { not found[i].has(cell) }
+        }
+      }
+    }
+
+    proof one_cell_shows_symmetry(piece, mask, symmetries)
     cell = piece[0]
     if symmetries.all(kind => piece.has(image(kind, cell, mask.width, mask.height))) { return cell }
   }
 
   none
+}
+
+proof fn one_cell_shows_symmetry(cells: [Cell], mask: Mask, symmetries: [Symmetry]) {
+  require is_piece_of(cells, mask) and is_symmetric(mask, symmetries)
+  claim if every kind in symmetries { cells.has(image(kind, cells[0], mask.width, mask.height)) } {
+    any body: Mask { is_body_in(body, mask, symmetries) and body.has(cells[0]) }
+  } else {
+    every body: Mask {
+      if is_body_in(body, mask, symmetries) {
+        every cell in cells { not body.has(cell) }
+      }
+    }
+  }
+
+  piece = mask.only(cells)
+  prove lists(cells, piece)
+  prove is_one_piece(piece) and is_whole(piece, mask)
+  if every kind in symmetries { cells.has(image(kind, cells[0], mask.width, mask.height)) } {
+    piece_is_symmetric(piece, mask, cells[0], symmetries)
+    prove is_body_in(piece, mask, symmetries) and piece.has(cells[0])
+  }
+
+  prove every body: Mask {
+    every cell in cells {
+      if is_body_in(body, mask, symmetries) and body.has(cell) { is_symmetric(piece, symmetries) }
+    }
+  } by {
+    stays_in_piece(body, piece, mask)
+    piece_is_symmetric(piece, mask, cell, symmetries)
+  }
 }
 
 fn find_choices(fullest: Mask, solid: Mask, symmetries: [Symmetry]) -> List<Cell> {

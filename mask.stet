@@ -137,6 +137,19 @@ internal spec fn Mask.overlaps(self, other: Mask) -> Bool {
   any cell: Cell { @has(cell) and other.has(cell) }
 }
 
+// The part of the mask that's in a list.
+internal spec fn Mask.only(self, cells: [Cell]) -> Mask {
+  claim result.is_sized_like(self)
+  claim every cell: Cell { result.has(cell) == (@has(cell) and cells.has(cell)) }
+
+  rows = range_list(0, @height).map(y => {
+    range_list(0, @width).map(x => @has(Cell { x, y }) and cells.has(Cell { x, y }))
+  })
+
+  prove every y in 0..@height { rows[y].size == @rows[y].size }
+  Mask { width: @width, height: @height, rows }
+}
+
 internal spec fn Mask.is_within(self, other: Mask) -> Bool {
   every cell: Cell {
     if @has(cell) { other.has(cell) }

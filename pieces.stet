@@ -32,6 +32,15 @@ internal spec fn is_whole(piece: Mask, mask: Mask) -> Bool {
   }
 }
 
+// The list has the cells of one of the mask's pieces.
+internal spec fn is_piece_of(cells: [Cell], mask: Mask) -> Bool {
+  is_laid_touching(cells) and every a in cells {
+    mask.has(a) and every b: Cell {
+      if mask.has(b) and touches(a, b) { cells.has(b) }
+    }
+  }
+}
+
 internal fn neighbors(cell: Cell) -> [Cell; 4] {
   claim every other: Cell { result.has(other) == touches(cell, other) }
 
@@ -53,12 +62,30 @@ internal fn piece_at(mask: Mask, start: Cell) -> Mask {
 
 // Lists the cells of each piece. The largest piece is first, and ties are in reading order.
 internal fn largest_first(mask: Mask) -> List<List<Cell>> {
+  claim every piece in result { is_piece_of(piece, mask) }
+  claim every cell: Cell {
+    if mask.has(cell) {
+      any piece in result { piece.has(cell) }
+    }
+  }
+
   var seen = Mask.blank(mask.width, mask.height), pieces = List<List<Cell>>()
   for cell in mask.cells() {
+    invariant is_whole(seen, mask) and seen.is_within(mask)
+    invariant every piece in pieces { is_piece_of(piece, mask) }
+    invariant every other: Cell {
+      if seen.has(other) {
+        any piece in pieces { piece.has(other) }
+      }
+    }
+
     if not seen.has(cell) { pieces.push(flood(mask, cell, edit seen)) }
   }
 
+  prove mask.is_within(seen)
+  spec unsorted = pieces
   pieces.sort_by(piece => -piece.size)
+  prove every piece in unsorted { pieces.has(piece) }
   pieces
 }
 
@@ -68,6 +95,7 @@ fn flood(mask: Mask, start: Cell, edit seen: Mask) -> List<Cell> {
   claim seen.is_sized_like(old seen)
   claim is_laid_touching(result) and result[0] == start
   claim every cell in result { mask.has(cell) }
+  claim every cell in result { cell == start or not (old seen).has(cell) }
   claim every cell: Cell { seen.has(cell) == ((old seen).has(cell) or result.has(cell)) }
   claim every a in result {
     every b: Cell {
@@ -81,6 +109,7 @@ fn flood(mask: Mask, start: Cell, edit seen: Mask) -> List<Cell> {
     decreases seen.room() + found.size - done
     invariant is_laid_touching(found) and found[0] == start
     invariant every cell in found { mask.has(cell) }
+    invariant every cell in found { cell == start or not (old seen).has(cell) }
     invariant every i in 0..done {
       every b: Cell {
         if mask.has(b) and touches(found[i], b) { seen.has(b) }
