@@ -67,6 +67,7 @@ internal fn breed(
   }
 
   // One parent has every required cell and is one piece, so a bridge never needs a new cell.
+  prove required.is_within(mother) or required.is_within(father)
   join(required, wanted, inherited.union(wanted), layout.symmetries)
 }
 

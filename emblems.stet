@@ -2,6 +2,8 @@
 
 pub module
 
+must terminate
+
 import random
 
 import ./bodies

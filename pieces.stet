@@ -32,6 +32,13 @@ internal spec fn is_whole(piece: Mask, mask: Mask) -> Bool {
   }
 }
 
+// The cells all lie in one piece of the mask.
+internal spec fn connects(mask: Mask, cells: Mask) -> Bool {
+  any part: Mask {
+    is_one_piece(part) and cells.is_within(part) and part.is_within(mask)
+  }
+}
+
 // The list has the cells of one of the mask's pieces.
 internal spec fn is_piece_of(cells: [Cell], mask: Mask) -> Bool {
   is_laid_touching(cells) and every a in cells {
@@ -150,6 +157,19 @@ internal proof fn stays_in_piece(part: Mask, piece: Mask, mask: Mask) {
     prove every i in 0..order.size { piece.has(order[i]) == piece.has(order[0]) } by {
       cells_stay_together(piece, mask, order, i)
     }
+  }
+}
+
+internal proof fn connected_cells_stay_in_piece(cells: Mask, piece: Mask, mask: Mask) {
+  require connects(mask, cells) and is_whole(piece, mask) and cells.overlaps(piece)
+  claim cells.is_within(piece)
+
+  prove every part: Mask {
+    if is_one_piece(part) and cells.is_within(part) and part.is_within(mask) {
+      cells.is_within(piece)
+    }
+  } by {
+    stays_in_piece(part, piece, mask)
   }
 }
 

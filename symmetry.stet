@@ -75,7 +75,7 @@ internal fn add_with_twins(edit mask: Mask, cell: Cell, symmetries: [Symmetry]) 
     }
   }
 
-  claim mask.room() <= (old mask).room()
+  claim if (old mask).has(cell) { mask == old mask } else { mask.room() < (old mask).room() }
   claim terminates
   decreases mask.room()
 
@@ -95,6 +95,25 @@ internal fn add_with_twins(edit mask: Mask, cell: Cell, symmetries: [Symmetry]) 
   }
 }
 
+internal fn add_all_with_twins(edit mask: Mask, cells: [Cell], symmetries: [Symmetry]) {
+  claim (old mask).is_within(mask) and mask.is_sized_like(old mask)
+  claim every cell in cells { mask.has(cell) }
+  claim if is_symmetric(old mask, symmetries) { is_symmetric(mask, symmetries) }
+  claim every limit: Mask {
+    if limit.is_sized_like(mask)
+        and is_symmetric(limit, symmetries)
+        and every cell in cells { limit.has(cell) }
+        and (old mask).is_within(limit) {
+      mask.is_within(limit)
+    }
+  }
+
+  claim if cells.is_empty() { mask == old mask }
+  claim mask == old mask or mask.room() < (old mask).room()
+
+  for cell in cells { add_with_twins(edit mask, cell, symmetries) }
+}
+
 // Returns the smallest symmetric mask that has all of this one.
 internal fn with_twins(mask: Mask, symmetries: [Symmetry]) -> Mask {
   claim mask.is_within(result) and result.is_sized_like(mask) and is_symmetric(result, symmetries)
@@ -105,7 +124,7 @@ internal fn with_twins(mask: Mask, symmetries: [Symmetry]) -> Mask {
   }
 
   var whole = Mask.blank(mask.width, mask.height)
-  for cell in mask.cells() { add_with_twins(edit whole, cell, symmetries) }
+  add_all_with_twins(edit whole, mask.cells(), symmetries)
   whole
 }
 
