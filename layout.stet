@@ -36,7 +36,7 @@ pub type TemplateError =
 pub TemplateError is Shown {
   fn text(self) -> Text {
     match self {
-      :uneven_row(y) => "row {y + 1} isn't as long as the first"
+      :uneven_row(y) => "row {from_one(y)} isn't as long as the first"
       :unknown_mark(cell) => "the mark at {place(cell)} isn't one of . # ? A a D d"
       :not_square(kind) => "{kind.name} symmetry needs a square template"
       :breaks_symmetry(cell) => "symmetry pairs the solid cell at {place(cell)} with an empty one"
@@ -45,7 +45,10 @@ pub TemplateError is Shown {
   }
 }
 
-fn place(cell: Cell) -> Text { "row {cell.y + 1}, column {cell.x + 1}" }
+fn place(cell: Cell) -> Text { "row {from_one(cell.y)}, column {from_one(cell.x)}" }
+
+// A caller can build an error with any Int in it, so the sum needs a wider type.
+fn from_one(position: Int) -> i128 { i128(position) + 1 }
 
 // A template's marks, and what they allow once its symmetries are applied.
 internal type Layout {

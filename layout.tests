@@ -44,4 +44,14 @@ test "messages count rows and columns from 1" {
   expect "{TemplateError.uneven_row(1)}" == "row 2 isn't as long as the first"
   expect "{TemplateError.unknown_mark(Cell { x: 2, y: 0 })}"
     == "the mark at row 1, column 3 isn't one of . # ? A a D d"
+  expect "{TemplateError.breaks_symmetry(Cell { x: 0, y: 4 })}"
+    == "symmetry pairs the solid cell at row 5, column 1 with an empty one"
+}
+
+test "a message can name any position" {
+  far = Int.max_value()
+  expect "{TemplateError.uneven_row(far)}" == "row 9223372036854775808 isn't as long as the first"
+  expect "{TemplateError.unknown_mark(Cell { x: far, y: far })}".contains(
+    "row 9223372036854775808, column 9223372036854775808"
+  )
 }
