@@ -5,7 +5,7 @@ import random { Rng }
 import ./joining { join }
 import ./layout { Layout }
 import ./mask { Cell, Mask }
-import ./pieces { largest_first }
+import ./pieces { is_never_blank, largest_first }
 import ./symmetry { add_with_twins }
 
 pub type Percent = Int where 0 <= it <= 100
@@ -22,6 +22,7 @@ internal fn grow(layout: Layout, fill: Percent, edit rng: Rng) -> Mask {
 
   var required = copy layout.solid
   if required.is_empty() {
+    proof is_never_blank(layout.fullest)
     heart = choose_heart(wanted, layout.fullest, edit rng)
     add_with_twins(edit required, heart, layout.symmetries)
     add_with_twins(edit wanted, heart, layout.symmetries)
@@ -61,6 +62,7 @@ internal fn breed(
   }
 
   if required.is_empty() {
+    proof is_never_blank(mother)
     heart = choose_heart(wanted, inherited, edit rng)
     add_with_twins(edit required, heart, layout.symmetries)
     add_with_twins(edit wanted, heart, layout.symmetries)
@@ -74,6 +76,7 @@ internal fn breed(
 // Picks a cell to build a body around, when no cell is required. It comes from the largest piece
 // that has a candidate, so that little is thrown away as specks.
 fn choose_heart(wanted: Mask, candidates: Mask, edit rng: Rng) -> Cell {
+  proved require any cell: Cell { candidates.has(cell) }
   claim candidates.has(result)
 
   for piece in largest_first(wanted) {

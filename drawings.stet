@@ -54,3 +54,31 @@ internal spec fn obeys(body: Mask, letters: [List<Int>], symmetries: [Symmetry])
       if not is_drawn(letters, cell, ['?', 'a', 'd']) { body.has(cell) == is_solid(letters, cell) }
     }
 }
+
+// A drawing has no more cells than bytes.
+internal proof fn cells_fit_in_text(drawing: Str, width: Size) {
+  require every row in letters_of(drawing) { row.size == width }
+  claim width * letters_of(drawing).size <= drawing.size
+
+  text = drawing.trim_chars(line_ends)
+  lines = text.lines()
+  prove every y in 0..lines.size { lines[y].size >= width } by {
+    prove letters_of(drawing)[y].size == width
+    utf8_chars_size(lines[y])
+  }
+
+  if lines.size > 0 {
+    prove every y in 0..lines.size { text.line_list()[y].size >= lines[y].size }
+    lines_fit_in_text(text, width)
+  }
+}
+
+proof fn lines_fit_in_text(text: [u8], width: Size) {
+  require every line in text.line_list() { line.size >= width }
+  claim width * text.line_list().size <= text.size
+  decreases text.size
+
+  end = text.find_or_end('\n')
+  if text.size > 0 { prove text.line_list()[0].size >= width }
+  if end < text.size { lines_fit_in_text(text[end + 1..], width) }
+}

@@ -6,7 +6,7 @@ import ./pieces {
   connected_cells_stay_in_piece, connects, is_one_piece, is_whole, touches, neighbors, piece_at,
   piece_is_symmetric,
 }
-import ./symmetry { Symmetry, add_all_with_twins, is_symmetric }
+import ./symmetry { Symmetry, add_all_with_twins, is_symmetric, suits }
 
 // Returns one piece with all the required cells, the bridges between them, and the wanted cells
 // that are joined to those. Bridges stay inside the limit, which has to connect the required cells.
@@ -15,7 +15,9 @@ internal fn join(required: Mask, wanted: Mask, limit: Mask, symmetries: [Symmetr
   proved require required.is_sized_like(limit) and wanted.is_sized_like(limit)
   proved require required.is_within(wanted) and wanted.is_within(limit)
   proved require is_symmetric(required, symmetries) and is_symmetric(wanted, symmetries)
-  proved require is_symmetric(limit, symmetries) and connects(limit, required)
+  proved require is_symmetric(limit, symmetries)
+    and suits(limit, symmetries)
+    and connects(limit, required)
   claim is_one_piece(result) and is_symmetric(result, symmetries)
   claim required.is_within(result) and result.is_within(limit) and result.is_sized_like(limit)
 
@@ -153,7 +155,7 @@ fn cheapest_routes(root: Cell, cells: Mask, limit: Mask) -> Routes {
 // Follows each target's route until it meets the body or an earlier bridge. The twins of a bridge
 // count too, or each side of a mirror would get its own bridge and a copy of the other's.
 fn plan_bridges(body: Mask, targets: [Cell], routes: Routes, symmetries: [Symmetry]) -> Mask {
-  proved require is_symmetric(routes.limit, symmetries)
+  proved require is_symmetric(routes.limit, symmetries) and suits(routes.limit, symmetries)
   proved require every target in targets { routes.reached.has(target) }
   proved require body.has(routes.root)
   claim result.is_within(routes.limit)
@@ -181,7 +183,7 @@ fn plan_bridges(body: Mask, targets: [Cell], routes: Routes, symmetries: [Symmet
       }
 
       route.push(at)
-      at = routes.next[at.y][at.x] else panic("the limit connects the required cells")
+      at = routes.next[at.y][at.x] else never
     }
 
     add_all_with_twins(edit bridges, route, symmetries)

@@ -1,13 +1,15 @@
 // Reads a template, and refuses one that no body could obey.
 
-import ./drawings { is_legible, is_well_formed, has_solid, is_drawn, is_solid, letters_of, obeys }
+import ./drawings {
+  is_legible, is_well_formed, cells_fit_in_text, has_solid, is_drawn, is_solid, letters_of, obeys,
+}
 import ./mask { Cell, Mask, same_cells_are_equal }
 import ./pieces {
   is_never_blank, is_piece_of, is_whole, piece_is_symmetric, is_one_piece, largest_first, lists,
   piece_at, stays_in_piece,
 }
 import ./symmetry {
-  Symmetry, add_with_twins, complement_is_symmetric, has_symmetries, image, is_symmetric,
+  Symmetry, add_with_twins, complement_is_symmetric, has_symmetries, image, is_symmetric, suits,
   with_twins,
 }
 
@@ -64,7 +66,7 @@ internal type Layout {
   claim @fullest.height == @marks.size and every row in @marks { row.size == @fullest.width }
   claim @solid.is_sized_like(@fullest) and @solid.is_within(@fullest)
   claim is_symmetric(@solid, @symmetries) and is_symmetric(@fullest, @symmetries)
-  claim is_one_piece(@fullest)
+  claim is_one_piece(@fullest) and suits(@fullest, @symmetries) and @fullest.is_countable()
   claim every cell in @choices { @fullest.has(cell) }
   claim every cell: Cell {
     if is_marked(@marks, cell, :solid) { @solid.has(cell) }
@@ -138,11 +140,16 @@ internal fn Layout.parse(drawing: Str, symmetries: [Symmetry] = []) -> Layout fa
 
   fullest = largest_body(allowed, solid, kinds) else fail :no_connected_body
   prove obeys(fullest, letters, symmetries)
+  proof cells_fit_in_text(drawing, width)
   choices = find_choices(fullest, solid, kinds)
   Layout { marks, symmetries: kinds, solid, fullest, choices }
 }
 
-internal fn Layout.color_at(self, cell: Cell) -> Color { @marks[cell.y][cell.x].color }
+internal fn Layout.color_at(self, cell: Cell) -> Color {
+  proved require @fullest.is_on_grid(cell)
+
+  @marks[cell.y][cell.x].color
+}
 
 // Returns the body that has just these cells, if it's one that the layout allows.
 internal fn Layout.body_of(self, cells: [Cell]) -> Mask? {
@@ -372,6 +379,7 @@ proof fn one_cell_shows_symmetry(cells: [Cell], mask: Mask, symmetries: [Symmetr
 }
 
 fn find_choices(fullest: Mask, solid: Mask, symmetries: [Symmetry]) -> List<Cell> {
+  proved require solid.is_sized_like(fullest) and suits(fullest, symmetries)
   claim every cell in result { fullest.has(cell) }
 
   var decided = copy solid, choices = List<Cell>()

@@ -31,7 +31,21 @@ internal fn Mask.has(self, cell: Cell) -> Bool {
   0 <= cell.x < @width and 0 <= cell.y < @height and @rows[cell.y][cell.x]
 }
 
-internal fn Mask.is_empty(self) -> Bool { not @rows.any(row => row.has(true)) }
+internal fn Mask.is_empty(self) -> Bool {
+  claim result == every cell: Cell { not @has(cell) }
+
+  prove every y in 0..@height {
+    every x in 0..@width {
+      if @rows[y][x] {
+        any cell: Cell { @has(cell) }
+      }
+    }
+  } by {
+    has_a_cell(self, Cell { x, y })
+  }
+
+  not @rows.any(row => row.has(true))
+}
 
 internal fn Mask.add(edit self, cell: Cell) {
   require 0 <= cell.x < @width and 0 <= cell.y < @height
@@ -90,13 +104,14 @@ internal fn Mask.complement(self) -> Mask {
 
 // Counts the cells that are in just one of the masks, but may stop once it has found enough.
 internal fn Mask.count_differences(self, other: Mask, enough: Int? = none) -> Int {
-  proved require @is_sized_like(other)
+  proved require @is_sized_like(other) and @is_countable()
   claim result == @cells_apart(other)
     or (enough is some(least) and least <= result <= @cells_apart(other))
 
   var total = 0
   for y, row in @rows {
     invariant total == range_list(0, y).sum(above => @cells_apart_in_row(other, above))
+    invariant total <= @width * y
 
     if enough is some(least) and total >= least { break }
     total += count_unequal(row, other.rows[y])
@@ -132,6 +147,9 @@ spec fn Mask.cells_apart_in_row(self, other: Mask, y: Int) -> Int {
 internal spec fn Mask.is_on_grid(self, cell: Cell) -> Bool {
   0 <= cell.x < @width and 0 <= cell.y < @height
 }
+
+// Whether a count of the grid's cells fits in a Size.
+internal spec fn Mask.is_countable(self) -> Bool { @width * @height <= Size.largest() }
 
 internal spec fn Mask.overlaps(self, other: Mask) -> Bool {
   any cell: Cell { @has(cell) and other.has(cell) }
@@ -183,4 +201,9 @@ internal proof fn same_cells_are_equal(a: Mask, b: Mask) {
 proof fn agree_at(a: Mask, b: Mask, cell: Cell) {
   require a.is_within(b) and b.is_within(a)
   claim a.has(cell) == b.has(cell)
+}
+
+proof fn has_a_cell(mask: Mask, example: Cell) {
+  require mask.has(example)
+  claim any cell: Cell { mask.has(cell) }
 }

@@ -29,6 +29,7 @@ type Tone = lit | plain | shaded
 
 // Returns the rows of the picture, which has a margin of one cell so that the outline always fits.
 internal fn paint(body: Mask, layout: Layout, light: Light) -> List<List<Role>> {
+  proved require body.is_sized_like(layout.fullest)
   claim is_picture_of(result, body)
 
   List.filled_by(body.height + 2, y => {
@@ -51,6 +52,8 @@ spec fn shows(role: Role, cell: Cell, body: Mask) -> Bool {
 }
 
 fn role_at(cell: Cell, body: Mask, layout: Layout, light: Light) -> Role {
+  proved require body.is_sized_like(layout.fullest)
+  proved require -1 <= cell.x <= body.width and -1 <= cell.y <= body.height
   claim shows(result, cell, body)
 
   if body.has(cell) {
@@ -63,6 +66,8 @@ fn role_at(cell: Cell, body: Mask, layout: Layout, light: Light) -> Role {
 // An edge that faces the light is lit, and one that faces away is shaded. A thin limb does both, so
 // it stays plain.
 fn tone_at(cell: Cell, body: Mask, light: Light) -> Tone {
+  proved require body.has(cell)
+
   faces_light = not body.has(Cell { x: cell.x + light.dx, y: cell.y + light.dy })
   faces_away = not body.has(Cell { x: cell.x - light.dx, y: cell.y - light.dy })
   if faces_light == faces_away { :plain } else if faces_light { :lit } else { :shaded }

@@ -49,6 +49,7 @@ internal spec fn is_piece_of(cells: [Cell], mask: Mask) -> Bool {
 }
 
 internal fn neighbors(cell: Cell) -> [Cell; 4] {
+  proved require -1 <= cell.x <= Size.largest() and -1 <= cell.y <= Size.largest()
   claim every other: Cell { result.has(other) == touches(cell, other) }
 
   Cell { x, y } = cell
@@ -99,6 +100,7 @@ internal fn largest_first(mask: Mask) -> List<List<Cell>> {
 // Spreads from start over the cells that haven't been seen, and returns them, nearest first.
 fn flood(mask: Mask, start: Cell, edit seen: Mask) -> List<Cell> {
   require mask.has(start)
+  proved require seen.is_sized_like(mask)
   claim seen.is_sized_like(old seen)
   claim is_laid_touching(result) and result[0] == start
   claim every cell in result { mask.has(cell) }

@@ -13,6 +13,9 @@ pub table Symmetry | needs_square: Bool {
   antidiagonal     | true
 }
 
+// A cell has at most seven twins.
+internal type GroupSize = Int where 0 <= it <= 8
+
 internal spec fn is_symmetric(mask: Mask, symmetries: [Symmetry]) -> Bool {
   every symmetry in symmetries {
     every cell: Cell {
@@ -54,8 +57,16 @@ internal fn has_symmetries(mask: Mask, symmetries: [Symmetry]) -> Bool {
 }
 
 // Adds a cell and its twins, which are the cells that the symmetries take it to, alone or one after
-// another. A cell that's already in the mask is taken to have its twins.
-internal fn add_with_twins(edit mask: Mask, cell: Cell, symmetries: [Symmetry]) {
+// another. A cell that's already in the mask is taken to have its twins. most_added counts down to
+// show that the recursion is shallow.
+internal fn add_with_twins(
+  edit mask: Mask,
+  cell: Cell,
+  symmetries: [Symmetry],
+  most_added: GroupSize = 8,
+) {
+  proved require missing_twins(mask, cell) <= most_added
+  proved require mask.is_on_grid(cell) and suits(mask, symmetries)
   claim mask.has(cell) and (old mask).is_within(mask) and mask.is_sized_like(old mask)
   claim every symmetry in symmetries {
     every added: Cell {
@@ -77,7 +88,7 @@ internal fn add_with_twins(edit mask: Mask, cell: Cell, symmetries: [Symmetry]) 
 
   claim if (old mask).has(cell) { mask == old mask } else { mask.room() < (old mask).room() }
   claim terminates
-  decreases mask.room()
+  decreases most_added
 
   if mask.has(cell) { return }
   mask.add(cell)
@@ -90,12 +101,61 @@ internal fn add_with_twins(edit mask: Mask, cell: Cell, symmetries: [Symmetry]) 
       }
     }
 
-    // allow(deep-input): each level adds a twin, and a cell has at most seven.
-    add_with_twins(edit mask, image(symmetry, cell, mask.width, mask.height), symmetries)
+    proof fewer_twins_are_missing(old mask, mask, cell, symmetry)
+    add_with_twins(
+      edit mask,
+      image(symmetry, cell, mask.width, mask.height),
+      symmetries,
+      most_added - 1,
+    )
   }
 }
 
+// Of the eight places that symmetries could take a cell to, how many aren't in the mask.
+spec fn missing_twins(mask: Mask, cell: Cell) -> Int {
+  claim 0 <= result <= 8
+
+  missing_flips(mask, cell)
+    + if mask.width == mask.height { missing_flips(mask, Cell { x: cell.y, y: cell.x }) } else { 0 }
+}
+
+spec fn missing_flips(mask: Mask, cell: Cell) -> Int {
+  if not mask.is_on_grid(cell) { return 0 }
+  Cell { x, y } = cell
+  (from_right, from_bottom) = (mask.width - 1 - x, mask.height - 1 - y)
+  missing(mask, cell)
+    + missing(mask, Cell { x: from_right, y })
+    + missing(mask, Cell { x, y: from_bottom })
+    + missing(mask, Cell { x: from_right, y: from_bottom })
+}
+
+spec fn missing(mask: Mask, cell: Cell) -> Int {
+  opaque
+
+  claim 0 <= result <= 1
+
+  Int(not mask.has(cell))
+}
+
+proof fn fewer_twins_are_missing(before: Mask, after: Mask, cell: Cell, symmetry: Symmetry) {
+  require before.is_within(after) and before.is_sized_like(after) and suits(after, [symmetry])
+  require after.has(cell) and not before.has(cell)
+  claim missing_twins(after, image(symmetry, cell, after.width, after.height))
+    < missing_twins(before, cell)
+
+  prove missing_twins(after, image(symmetry, cell, after.width, after.height))
+      == missing_twins(after, cell) by {
+    cases symmetry
+  }
+
+  prove every other: Cell { missing(after, other) <= missing(before, other) }
+  prove missing_flips(after, cell) < missing_flips(before, cell)
+  prove missing_flips(after, Cell { x: cell.y, y: cell.x })
+    <= missing_flips(before, Cell { x: cell.y, y: cell.x })
+}
+
 internal fn add_all_with_twins(edit mask: Mask, cells: [Cell], symmetries: [Symmetry]) {
+  proved require suits(mask, symmetries) and every cell in cells { mask.is_on_grid(cell) }
   claim (old mask).is_within(mask) and mask.is_sized_like(old mask)
   claim every cell in cells { mask.has(cell) }
   claim if is_symmetric(old mask, symmetries) { is_symmetric(mask, symmetries) }
@@ -116,6 +176,7 @@ internal fn add_all_with_twins(edit mask: Mask, cells: [Cell], symmetries: [Symm
 
 // Returns the smallest symmetric mask that has all of this one.
 internal fn with_twins(mask: Mask, symmetries: [Symmetry]) -> Mask {
+  proved require suits(mask, symmetries)
   claim mask.is_within(result) and result.is_sized_like(mask) and is_symmetric(result, symmetries)
   claim every limit: Mask {
     if limit.is_sized_like(mask) and is_symmetric(limit, symmetries) and mask.is_within(limit) {
