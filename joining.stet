@@ -11,7 +11,7 @@ import ./symmetry { Symmetry, add_all_with_twins, is_symmetric, suits }
 // Returns one piece with all the required cells, the bridges between them, and the wanted cells
 // that are joined to those. Bridges stay inside the limit, which has to connect the required cells.
 internal fn join(required: Mask, wanted: Mask, limit: Mask, symmetries: [Symmetry]) -> Mask {
-  require not required.is_empty() and wanted.has_all(required)
+  proved require not required.is_empty() and limit.is_countable()
   proved require required.is_sized_like(limit) and wanted.is_sized_like(limit)
   proved require required.is_within(wanted) and wanted.is_within(limit)
   proved require is_symmetric(required, symmetries) and is_symmetric(wanted, symmetries)
@@ -27,8 +27,9 @@ internal fn join(required: Mask, wanted: Mask, limit: Mask, symmetries: [Symmetr
 
   // A round of bridges links every target to the root or to one of its twins, and links at least
   // one more to the root itself. The root has at most seven twins, so there are only a few rounds.
-  loop {
-    decreases cells.room()
+  // The proof only needs each round to add a cell.
+  for round in 0..limit.area() + 1 {
+    invariant cells.room() <= limit.area() - round
     invariant is_symmetric(cells, symmetries)
       and cells.is_within(limit)
       and cells.is_sized_like(limit)
@@ -45,6 +46,8 @@ internal fn join(required: Mask, wanted: Mask, limit: Mask, symmetries: [Symmetr
     add_all_with_twins(edit cells, bridges.cells(), symmetries)
     prove bridges.is_within(cells) and not is_whole(body, bridges)
   }
+
+  never
 }
 
 // For each cell of the limit, the next cell on its way to the root.
@@ -86,6 +89,7 @@ spec fn lead_to_root(next: [List<Cell?>], root: Cell, reached: Mask, lengths: Le
 // it goes to the front of the queue.
 fn cheapest_routes(root: Cell, cells: Mask, limit: Mask) -> Routes {
   require limit.has(root)
+  proved require limit.is_countable()
   claim result.limit == limit and result.root == root
   claim result.reached.has(root) and is_whole(result.reached, limit)
 
@@ -94,8 +98,10 @@ fn cheapest_routes(root: Cell, cells: Mask, limit: Mask) -> Routes {
   spec var lengths = Lengths { by_cell: SpecMap<Cell, Length>() }
   seen.add(root)
   queue.push_back(root)
-  while queue.pop_front() is some(from) {
-    decreases seen.room() + queue.size
+
+  // No cell is queued twice, so the queue is empty by the last pass.
+  for visited in 0..limit.area() {
+    invariant seen.room() + queue.size <= limit.area() - visited
     invariant every cell in queue { seen.has(cell) }
     invariant seen.is_within(limit)
       and seen.is_sized_like(limit)
@@ -109,6 +115,7 @@ fn cheapest_routes(root: Cell, cells: Mask, limit: Mask) -> Routes {
       }
     }
 
+    from = queue.pop_front() else break
     spec work = seen.room() + queue.size
     for side, to in neighbors(from) {
       invariant every i in 0..side {
@@ -174,7 +181,10 @@ fn plan_bridges(body: Mask, targets: [Cell], routes: Routes, symmetries: [Symmet
     // The route is added only when it's complete, so that it can't stop at its own twin.
     var route = List<Cell>(), at = target
     while not body.has(at) and not bridges.has(at) {
-      decreases lengths.at(at)
+      decreases Size.largest() - route.size
+
+      // Each step is nearer the root, so the route can't go round in a circle.
+      invariant route.size + lengths.at(at) <= lengths.at(target)
       invariant routes.reached.has(at) and every cell in route { routes.limit.has(cell) }
       invariant if route.last() is some(last) {
         touches(at, last) and not body.has(last)

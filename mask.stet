@@ -21,7 +21,7 @@ internal fn Mask.blank(width: Size, height: Size) -> Mask {
 }
 
 // Returns the cells of a grid that pass a test.
-internal fn Mask.of(width: Size, height: Size, includes: pure fn(Cell) -> Bool) -> Mask {
+internal inline fn Mask.of(width: Size, height: Size, includes: pure fn(Cell) -> Bool) -> Mask {
   rows = List.filled_by(height, y => List.filled_by(width, x => includes(Cell { x, y })))
   Mask { width, height, rows }
 }
@@ -29,6 +29,15 @@ internal fn Mask.of(width: Size, height: Size, includes: pure fn(Cell) -> Bool) 
 // A cell that's off the grid is never in the mask.
 internal fn Mask.has(self, cell: Cell) -> Bool {
   0 <= cell.x < @width and 0 <= cell.y < @height and @rows[cell.y][cell.x]
+}
+
+// How many cells the grid has.
+internal fn Mask.area(self) -> Size {
+  proved require @is_countable()
+  claim @room() <= result
+
+  proof sum_bounds(@rows, row => row.count(is_set => not is_set), 0, @width)
+  @width * @height
 }
 
 internal fn Mask.is_empty(self) -> Bool {

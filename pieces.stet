@@ -115,7 +115,10 @@ fn flood(mask: Mask, start: Cell, edit seen: Mask) -> List<Cell> {
   var found: List<Cell> = [start], done = 0
   seen.add(start)
   while done < found.size {
-    decreases seen.room() + found.size - done
+    decreases Size.largest() - done
+
+    // No cell is found twice, so the list can't outgrow the grid.
+    invariant seen.room() + found.size <= (old seen).room() + 1
     invariant is_laid_touching(found) and found[0] == start
     invariant every cell in found { mask.has(cell) }
     invariant every cell in found { cell == start or not (old seen).has(cell) }
