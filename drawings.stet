@@ -57,6 +57,7 @@ internal spec fn obeys(body: Mask, letters: [List<Int>], symmetries: [Symmetry])
 
 // A drawing has no more cells than bytes.
 internal proof fn cells_fit_in_text(drawing: Str, width: Size) {
+  require drawing.size <= Size.max_items()
   require every row in letters_of(drawing) { row.size == width }
   claim width * letters_of(drawing).size <= drawing.size
 

@@ -43,8 +43,14 @@ internal fn join(required: Mask, wanted: Mask, limit: Mask, symmetries: [Symmetr
     routes = cheapest_routes(root, cells, limit)
     proof connected_cells_stay_in_piece(required, routes.reached, limit)
     bridges = plan_bridges(body, targets, routes, symmetries)
+    spec before = cells
     add_all_with_twins(edit cells, bridges.cells(), symmetries)
-    prove bridges.is_within(cells) and not is_whole(body, bridges)
+
+    // The body was a whole piece, and a bridge now touches it, so a cell has been added.
+    prove cells.room() < before.room() by {
+      prove bridges.is_within(cells) and not is_whole(body, bridges)
+      prove not is_whole(body, cells)
+    }
   }
 
   never

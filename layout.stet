@@ -350,6 +350,7 @@ fn cell_of_largest_symmetric_piece(mask: Mask, symmetries: [Symmetry]) -> Cell? 
 
 proof fn one_cell_shows_symmetry(cells: [Cell], mask: Mask, symmetries: [Symmetry]) {
   require is_piece_of(cells, mask) and is_symmetric(mask, symmetries)
+  require cells.size <= Size.max_items()
   claim if every kind in symmetries { cells.has(image(kind, cells[0], mask.width, mask.height)) } {
     any body: Mask { is_body_in(body, mask, symmetries) and body.has(cells[0]) }
   } else {
