@@ -96,6 +96,9 @@ pub fn Template.parse(drawing: Str, symmetries: [Symmetry] = []) -> Template fai
     }
   }
 
+  // Each cell has the color of its letter.
+  claim if succeeds { result.layout.is_colored_like(letters) }
+
   Template { layout: Frozen.of(Layout.parse(drawing, symmetries)) }
 }
 
@@ -237,6 +240,7 @@ pub fn Emblem.distance(self, other: Emblem) -> Int fails DifferentTemplates {
 // for the outline, so the template's cell (x, y) is at [y + 1][x + 1].
 pub fn Emblem.roles(self, light: Light = :top) -> List<List<Role>> {
   claim picture.is_picture_of(result, @body)
+  claim picture.has_colors_of(result, @body, @template.layout.value)
 
   picture.paint(@body, @template.layout.value, light)
 }

@@ -102,6 +102,8 @@ internal fn Layout.parse(drawing: Str, symmetries: [Symmetry] = []) -> Layout fa
     }
   }
 
+  claim if succeeds { result.is_colored_like(letters) }
+
   marks = read_marks(drawing)
   height = marks.size
   width = marks.first()?.size else fail :no_connected_body
@@ -200,6 +202,18 @@ internal spec fn Layout.fits(self, body: Mask) -> Bool {
     and body.is_sized_like(@fullest)
     and @solid.is_within(body)
     and body.is_within(@fullest)
+}
+
+internal spec fn Layout.is_colored_like(self, letters: [List<Int>]) -> Bool {
+  every cell: Cell {
+    if @fullest.has(cell) {
+      match @color_at(cell) {
+        :main => is_drawn(letters, cell, ['#', '?'])
+        :accent => is_drawn(letters, cell, ['A', 'a'])
+        :detail => is_drawn(letters, cell, ['D', 'd'])
+      }
+    }
+  }
 }
 
 spec fn is_marked(marks: [List<Mark>], cell: Cell, presence: Presence) -> Bool {

@@ -30,7 +30,7 @@ type Tone = lit | plain | shaded
 // Returns the rows of the picture, which has a margin of one cell so that the outline always fits.
 internal fn paint(body: Mask, layout: Layout, light: Light) -> List<List<Role>> {
   proved require body.is_sized_like(layout.fullest)
-  claim is_picture_of(result, body)
+  claim is_picture_of(result, body) and has_colors_of(result, body, layout)
 
   List.filled_by(body.height + 2, y => {
     List.filled_by(body.width + 2, x => role_at(Cell { x: x - 1, y: y - 1 }, body, layout, light))
@@ -41,6 +41,23 @@ internal spec fn is_picture_of(rows: [List<Role>], body: Mask) -> Bool {
   rows.size == body.height + 2 and every y, row in rows {
     row.size == body.width + 2
       and every x, role in row { shows(role, Cell { x: x - 1, y: y - 1 }, body) }
+  }
+}
+
+internal spec fn has_colors_of(rows: [List<Role>], body: Mask, layout: Layout) -> Bool {
+  body.is_sized_like(layout.fullest) and every y, row in rows {
+    every x, role in row {
+      cell = Cell { x: x - 1, y: y - 1 }
+      if body.has(cell) { is_shade_of(role, layout.color_at(cell)) }
+    }
+  }
+}
+
+spec fn is_shade_of(role: Role, color: Color) -> Bool {
+  match color {
+    :main => role is :main_light | :main | :main_shadow
+    :accent => role is :accent_light | :accent | :accent_shadow
+    :detail => role is :detail
   }
 }
 
@@ -55,6 +72,7 @@ fn role_at(cell: Cell, body: Mask, layout: Layout, light: Light) -> Role {
   proved require body.is_sized_like(layout.fullest)
   proved require -1 <= cell.x <= body.width and -1 <= cell.y <= body.height
   claim shows(result, cell, body)
+  claim if body.has(cell) { is_shade_of(result, layout.color_at(cell)) }
 
   if body.has(cell) {
     return body_role(layout.color_at(cell), tone_at(cell, body, light))
