@@ -59,6 +59,10 @@ fn every_mask(width: Size, height: Size) -> List<Mask> {
   })
 }
 
+fn Drawing.every_body(self) -> List<Mask> {
+  every_mask(@rows[0].size, @rows.size).filter(body => @allows(body))
+}
+
 test "every body is one piece that obeys the drawing and its symmetries" {
   fill = each(0, 20, 50, 100)
   for seed, drawing in sample_drawings(500) {
@@ -80,6 +84,34 @@ test "a template is refused only if no body obeys it" {
 
     expect is_accepted == masks.any(body => drawing.allows(body))
   }
+}
+
+test "a fill of 100 gives the largest body that obeys the drawing, or the first on a tie" {
+  var rng = random.new(3)
+  for _ in 0..200 {
+    drawing = random_drawing(3, edit rng)
+    largest = drawing.every_body()
+        .map(body => body.cells())
+        .min_by(cells => (-cells.size, cells[0].y, cells[0].x))
+      else continue
+    expect drawing.parse().grow(1, fill: 100).body_cells() == largest
+  }
+}
+
+test "every body that obeys a drawing is grown by some seed" {
+  drawing = Drawing { rows: ["???", each("?#?", "???"), "???"], symmetries: [each(Symmetry.all)] }
+  template = drawing.parse()
+  grown = Set.of(List.filled_by(1000, seed => template.grow(seed).body_cells()))
+  expect grown == Set.of(drawing.every_body().map(body => body.cells()))
+}
+
+test "a cell that has twins is no likelier to be tried" {
+  template = Template.parse(["?", "#", "?"].map(mark => mark.repeat(800)).join("\n"), [
+    :left_right,
+    :top_bottom,
+  ])
+  teeth = template.grow(1, fill: 30).body_cells().size - 800
+  expect 23 <= 100 * teeth / 1600 <= 37
 }
 
 test "a fill of 0 adds only bridges, and one of 100 adds every cell" {
@@ -178,6 +210,14 @@ test "a seed gives the same child, whichever parent is first" (a: Int, b: Int, s
 test "emblems of different templates can't breed" {
   stranger = Template.parse(each("#", creature)).grow(1)
   expect creatures().grow(1).breed(stranger, 1) fails DifferentTemplates {}
+}
+
+test "templates differ if a color or a listed symmetry does, even with the same bodies" {
+  expect Template.parse("#?") != Template.parse("#a")
+  expect Template.parse("#") != Template.parse("#", [:left_right])
+  expect Template.parse("#?")
+    .grow(1)
+    .breed(Template.parse("#a").grow(1), 1) fails DifferentTemplates {}
 }
 
 fn model_distance(a: Emblem, b: Emblem) -> Int {
@@ -294,6 +334,12 @@ test "just the bodies that obey the drawing are restored" {
       expect template.restore(body.cells()) fails InvalidBody {}
     }
   }
+}
+
+test "with no solid cell, a body outside the chosen area isn't restored" {
+  template = Template.parse("?.??")
+  expect template.restore([Cell { x: 2, y: 0 }]).body == mask_of("..#.")
+  expect template.restore([Cell { x: 0, y: 0 }]) fails InvalidBody {}
 }
 
 test "a cell that's off the grid is refused" {

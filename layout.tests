@@ -40,6 +40,11 @@ test "a template that no body could obey is refused" {
   expect Layout.parse("##", [each(:quarter_turn, :diagonal, :antidiagonal)]) fails :not_square(_)
 }
 
+test "a refusal names the first symmetry that needs a square" {
+  expect Layout.parse("##", [:half_turn, :antidiagonal, :diagonal]) fails :not_square(:antidiagonal)
+  expect "{TemplateError.not_square(:diagonal)}" == "diagonal symmetry needs a square template"
+}
+
 test "messages count rows and columns from 1" {
   expect "{TemplateError.uneven_row(1)}" == "row 2 isn't as long as the first"
   expect "{TemplateError.unknown_mark(Cell { x: 2, y: 0 })}"
