@@ -158,6 +158,12 @@ test "the picture shows the body, and an outline on every cell beside it" {
   }
 }
 
+test "an emblem is lit from where its caller says" {
+  emblem = Template.parse("###\n###\n###").grow(1)
+  top_rows = Light.all.map(light => picture.as_text(emblem.roles(light)[1..2]))
+  expect top_rows == [".+++.", ".++#.", ".#++.", ".###."]
+}
+
 test "every generation keeps what its parents share, and obeys the drawing" {
   mutation = each(0, 10, 100)
   for seed, drawing in sample_drawings(200) {
@@ -293,6 +299,12 @@ test "by default a set is half filled, and waits for 1000 misses" {
   template = Template.parse("?????\n#####\n?????")
   expect template.grow_set(2000, 1, seed: 1)
     == template.grow_set(2000, 1, 1, fill: 50, patience: 1000)
+
+  // These seeds find a second member after exactly 999 and 1000 misses.
+  rare = Template.parse("?#?")
+  expect rare.grow_set(2, min_distance: 2, seed: 729, fill: 3).size == 2
+  expect rare.grow_set(2, min_distance: 2, seed: 2269, fill: 3).size == 1
+  expect rare.grow_set(2, min_distance: 2, seed: 2269, fill: 3, patience: 1001).size == 2
 }
 
 test "a set is full when there's plenty of room" {

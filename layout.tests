@@ -37,6 +37,7 @@ test "a template that no body could obey is refused" {
   expect Layout.parse(each("", "\n", "...", "#.#", "#.\n.#")) fails :no_connected_body
   expect Layout.parse("?.?", [:left_right]) fails :no_connected_body
   expect Layout.parse(".?#", [:left_right]) fails :breaks_symmetry(Cell { x: 2, y: 0 })
+  expect Layout.parse(".\n#", [:top_bottom]) fails :breaks_symmetry(Cell { x: 0, y: 1 })
   expect Layout.parse("##", [each(:quarter_turn, :diagonal, :antidiagonal)]) fails :not_square(_)
 }
 
