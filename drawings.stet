@@ -63,15 +63,9 @@ internal proof fn cells_fit_in_text(drawing: Str, width: Size) {
 
   text = drawing.trim_chars(line_ends)
   lines = text.lines()
-  prove every y in 0..lines.size { lines[y].size >= width } by {
-    prove letters_of(drawing)[y].size == width
-    utf8_chars_size(lines[y])
-  }
+  prove every y in 0..lines.size { lines[y].size >= width } by { utf8_chars_size(lines[y]) }
 
-  if lines.size > 0 {
-    prove every y in 0..lines.size { text.line_list()[y].size >= lines[y].size }
-    lines_fit_in_text(text, width)
-  }
+  if lines.size > 0 { lines_fit_in_text(text, width) }
 }
 
 proof fn lines_fit_in_text(text: [u8], width: Size) {
@@ -80,6 +74,5 @@ proof fn lines_fit_in_text(text: [u8], width: Size) {
   decreases text.size
 
   end = text.find_or_end('\n')
-  if text.size > 0 { prove text.line_list()[0].size >= width }
   if end < text.size { lines_fit_in_text(text[end + 1..], width) }
 }

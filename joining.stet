@@ -23,13 +23,14 @@ internal fn join(required: Mask, wanted: Mask, limit: Mask, symmetries: [Symmetr
 
   targets = required.cells()
   root = targets[0]
+  area = wanted.area()
   var cells = copy wanted
 
   // A round of bridges links every target to the root or to one of its twins, and links at least
   // one more to the root itself. The root has at most seven twins, so there are only a few rounds.
   // The proof only needs each round to add a cell.
-  for round in 0..limit.area() + 1 {
-    invariant cells.room() <= limit.area() - round
+  for round in 0..area + 1 {
+    invariant cells.room() <= area - round
     invariant is_symmetric(cells, symmetries)
       and cells.is_within(limit)
       and cells.is_sized_like(limit)
@@ -179,7 +180,6 @@ fn plan_bridges(body: Mask, targets: [Cell], routes: Routes, symmetries: [Symmet
   spec lengths = routes.lengths
   var bridges = Mask.blank(routes.limit.width, routes.limit.height)
   for done, target in targets {
-    invariant bridges.is_within(routes.limit) and bridges.is_sized_like(routes.limit)
     invariant if is_whole(body, bridges) {
       bridges.is_within(body) and every i in 0..done { body.has(targets[i]) }
     }
@@ -203,9 +203,6 @@ fn plan_bridges(body: Mask, targets: [Cell], routes: Routes, symmetries: [Symmet
     }
 
     add_all_with_twins(edit bridges, route, symmetries)
-    prove if route.size > 0 {
-      bridges.has(route[route.size - 1]) and not is_whole(body, bridges)
-    }
   }
 
   bridges

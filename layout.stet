@@ -172,7 +172,6 @@ internal fn Layout.body_of(self, cells: [Cell]) -> Mask? {
   start = try cells.first()
   var body = Mask.blank(@fullest.width, @fullest.height)
   for done, cell in cells {
-    invariant body.is_sized_like(@fullest) and body.is_within(@fullest)
     invariant lists(cells[..done], body)
 
     if not @fullest.has(cell) { return none }
@@ -251,7 +250,6 @@ fn read_marks(drawing: Str) -> List<List<Mark>> fails TemplateError {
 
   var rows = List<List<Mark>>()
   for y, line in drawing.trim_chars(line_breaks).lines() {
-    invariant every row in rows { row.size == rows[0].size }
     invariant spells(letters_of(drawing)[..y], rows)
 
     var row = List<Mark>()
@@ -377,10 +375,8 @@ proof fn one_cell_shows_symmetry(cells: [Cell], mask: Mask, symmetries: [Symmetr
 
   piece = mask.only(cells)
   prove lists(cells, piece)
-  prove is_one_piece(piece) and is_whole(piece, mask)
   if every kind in symmetries { cells.has(image(kind, cells[0], mask.width, mask.height)) } {
     piece_is_symmetric(piece, mask, cells[0], symmetries)
-    prove is_body_in(piece, mask, symmetries) and piece.has(cells[0])
   }
 
   prove every body: Mask {

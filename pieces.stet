@@ -80,7 +80,6 @@ internal fn largest_first(mask: Mask) -> List<List<Cell>> {
   var seen = Mask.blank(mask.width, mask.height), pieces = List<List<Cell>>()
   for cell in mask.cells() {
     invariant is_whole(seen, mask) and seen.is_within(mask)
-    invariant every piece in pieces { is_piece_of(piece, mask) }
     invariant every other: Cell {
       if seen.has(other) {
         any piece in pieces { piece.has(other) }
@@ -91,9 +90,7 @@ internal fn largest_first(mask: Mask) -> List<List<Cell>> {
   }
 
   prove mask.is_within(seen)
-  spec unsorted = pieces
   pieces.sort_by(piece => -piece.size)
-  prove every piece in unsorted { pieces.has(piece) }
   pieces
 }
 
@@ -122,6 +119,8 @@ fn flood(mask: Mask, start: Cell, edit seen: Mask) -> List<Cell> {
     invariant is_laid_touching(found) and found[0] == start
     invariant every cell in found { mask.has(cell) }
     invariant every cell in found { cell == start or not (old seen).has(cell) }
+
+    // Every neighbor of a finished cell has been seen, so the piece is whole at the end.
     invariant every i in 0..done {
       every b: Cell {
         if mask.has(b) and touches(found[i], b) { seen.has(b) }

@@ -143,15 +143,7 @@ proof fn fewer_twins_are_missing(before: Mask, after: Mask, cell: Cell, symmetry
   claim missing_twins(after, image(symmetry, cell, after.width, after.height))
     < missing_twins(before, cell)
 
-  prove missing_twins(after, image(symmetry, cell, after.width, after.height))
-      == missing_twins(after, cell) by {
-    cases symmetry
-  }
-
   prove every other: Cell { missing(after, other) <= missing(before, other) }
-  prove missing_flips(after, cell) < missing_flips(before, cell)
-  prove missing_flips(after, Cell { x: cell.y, y: cell.x })
-    <= missing_flips(before, Cell { x: cell.y, y: cell.x })
 }
 
 internal fn add_all_with_twins(edit mask: Mask, cells: [Cell], symmetries: [Symmetry]) {
@@ -201,12 +193,5 @@ internal proof fn complement_is_symmetric(mask: Mask, symmetries: [Symmetry]) {
         mask.has(cell)
       }
     }
-  } by {
-    spec once = image(kind, cell, mask.width, mask.height)
-    spec twice = image(kind, once, mask.width, mask.height)
-    prove mask.has(twice)
-    spec thrice = image(kind, twice, mask.width, mask.height)
-    prove mask.has(thrice)
-    prove image(kind, thrice, mask.width, mask.height) == cell
   }
 }
