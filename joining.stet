@@ -3,8 +3,8 @@
 
 import ./mask { Cell, Mask }
 import ./pieces {
-  connected_cells_stay_in_piece, connects, is_one_piece, is_whole, touches, neighbors, piece_at,
-  piece_is_symmetric,
+  connected_cells_stay_in_piece, connects, is_one_piece, is_whole, neighbors, piece_at,
+  piece_is_symmetric, touches,
 }
 import ./symmetry { Symmetry, add_all_with_twins, is_symmetric, suits }
 

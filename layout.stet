@@ -1,15 +1,13 @@
 // Reads a template, and refuses one that no body could obey.
 
+import ./areas { is_body_between, largest_body }
 import ./drawings {
-  is_legible, is_well_formed, cells_fit_in_text, has_solid, is_drawn, is_solid, letters_of, obeys,
+  cells_fit_in_text, has_solid, is_drawn, is_legible, is_well_formed, letters_of, obeys,
 }
 import ./mask { Cell, Mask, same_cells_are_equal }
-import ./pieces {
-  is_never_blank, is_piece_of, is_whole, piece_is_symmetric, is_one_piece, largest_first, lists,
-  piece_at, stays_in_piece,
-}
+import ./pieces { is_never_blank, is_one_piece, lists, piece_at, stays_in_piece }
 import ./symmetry {
-  Symmetry, add_with_twins, complement_is_symmetric, has_symmetries, image, is_symmetric, suits,
+  Symmetry, add_with_twins, complement_is_symmetric, has_symmetries, is_symmetric, suits,
   with_twins,
 }
 
@@ -274,119 +272,6 @@ fn cells_marked(marks: [List<Mark>], width: Size, presence: Presence) -> Mask {
   claim every cell: Cell { result.has(cell) == is_marked(marks, cell, presence) }
 
   Mask.of(width, marks.size, cell => marks[cell.y][cell.x].presence == presence)
-}
-
-spec fn is_body_between(body: Mask, least: Mask, most: Mask, symmetries: [Symmetry]) -> Bool {
-  least.is_within(body) and is_body_in(body, most, symmetries)
-}
-
-spec fn is_body_in(body: Mask, most: Mask, symmetries: [Symmetry]) -> Bool {
-  is_one_piece(body)
-    and is_symmetric(body, symmetries)
-    and body.is_sized_like(most)
-    and body.is_within(most)
-}
-
-// Any body lies in one piece of the allowed cells, and that piece is then a body too.
-fn largest_body(allowed: Mask, solid: Mask, symmetries: [Symmetry]) -> Mask? {
-  proved require is_symmetric(allowed, symmetries) and solid.is_within(allowed)
-  claim every body: Mask {
-    if is_body_between(body, solid, allowed, symmetries) { result is not none }
-  }
-
-  claim if result is some(largest) { is_body_between(largest, solid, allowed, symmetries) }
-  claim if result is some(largest) {
-    every body: Mask {
-      if is_one_piece(body) and body.is_within(allowed) and body.overlaps(largest) {
-        body.is_within(largest)
-      }
-    }
-  }
-
-  start = try (solid.cells().first() else cell_of_largest_symmetric_piece(allowed, symmetries))
-  piece = piece_at(allowed, start)
-  prove every body: Mask {
-    if is_one_piece(body) and body.is_within(allowed) and body.overlaps(piece) {
-      body.is_within(piece)
-    }
-  } by {
-    stays_in_piece(body, piece, allowed)
-  }
-
-  prove every body: Mask {
-    if is_body_in(body, allowed, symmetries) and body.has(start) {
-      is_symmetric(piece, symmetries) and body.is_within(piece)
-    }
-  } by {
-    stays_in_piece(body, piece, allowed)
-    piece_is_symmetric(piece, allowed, start, symmetries)
-  }
-
-  if has_symmetries(piece, symmetries) and piece.has_all(solid) { piece } else { none }
-}
-
-// A symmetry of the mask takes each piece to a whole piece, so one cell shows where that goes.
-fn cell_of_largest_symmetric_piece(mask: Mask, symmetries: [Symmetry]) -> Cell? {
-  proved require is_symmetric(mask, symmetries)
-  claim if result is some(cell) {
-    any body: Mask { is_body_in(body, mask, symmetries) and body.has(cell) }
-  } else {
-    every body: Mask { not is_body_in(body, mask, symmetries) }
-  }
-
-  prove every body: Mask {
-    if is_body_in(body, mask, symmetries) {
-      any cell: Cell { body.has(cell) }
-    }
-  } by {
-    is_never_blank(body)
-  }
-
-  found = largest_first(mask)
-  for done, piece in found {
-    invariant every body: Mask {
-      every cell: Cell {
-        if is_body_in(body, mask, symmetries) and body.has(cell) {
-          every i in 0..done { not found[i].has(cell) }
-        }
-      }
-    }
-
-    proof one_cell_shows_symmetry(piece, mask, symmetries)
-    cell = piece[0]
-    if symmetries.all(kind => piece.has(image(kind, cell, mask.width, mask.height))) { return cell }
-  }
-
-  none
-}
-
-proof fn one_cell_shows_symmetry(cells: [Cell], mask: Mask, symmetries: [Symmetry]) {
-  require is_piece_of(cells, mask) and is_symmetric(mask, symmetries)
-  require cells.size <= Size.max_items()
-  claim if every kind in symmetries { cells.has(image(kind, cells[0], mask.width, mask.height)) } {
-    any body: Mask { is_body_in(body, mask, symmetries) and body.has(cells[0]) }
-  } else {
-    every body: Mask {
-      if is_body_in(body, mask, symmetries) {
-        every cell in cells { not body.has(cell) }
-      }
-    }
-  }
-
-  piece = mask.only(cells)
-  prove lists(cells, piece)
-  if every kind in symmetries { cells.has(image(kind, cells[0], mask.width, mask.height)) } {
-    piece_is_symmetric(piece, mask, cells[0], symmetries)
-  }
-
-  prove every body: Mask {
-    every cell in cells {
-      if is_body_in(body, mask, symmetries) and body.has(cell) { is_symmetric(piece, symmetries) }
-    }
-  } by {
-    stays_in_piece(body, piece, mask)
-    piece_is_symmetric(piece, mask, cell, symmetries)
-  }
 }
 
 fn find_choices(fullest: Mask, solid: Mask, symmetries: [Symmetry]) -> List<Cell> {
