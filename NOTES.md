@@ -14,13 +14,15 @@
 5. A child keeps every body cell that both parents share, and obeys rules 1 to 3.
 6. The picture shows exactly the body, with an unbroken outline around it.
 7. The same template and seed always give me the same emblem.
+8. An emblem whose cells I saved can always be restored.
+9. No input makes a call panic or run forever.
 
 ## Other rules
 - An optional cell is solid if a symmetry pairs it with a solid cell, and empty if with an empty one. A solid cell that's paired with an empty one is refused.
 - Symmetry applies to the body's shape. Colors stay where they were drawn, and shading follows the light.
 - Blank lines around a drawing are ignored. A space isn't a mark, and is refused.
 - A speck is a piece that isn't joined to the body. A hole stays, and is outlined.
-- Optional cells that can't be joined to the solid ones are never used. With no solid cell, only the largest connected area that has the symmetries is used, or the first in reading order on a tie.
+- Optional cells that can't be joined to the solid ones are never used. With no solid cell, only the largest connected area that has the symmetries is used, or the first in reading order on a tie. `restore` refuses a body from any other area.
 - Cells are added to join solid or shared cells, even at a fill of 0.
 - Only a seed's low 64 bits count.
 - Asking for a larger set, or giving it more patience, keeps the earlier members in order.

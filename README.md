@@ -65,15 +65,23 @@ The roles are `background`, `outline`, `main`, `main_light`, `main_shadow`, `acc
 Growing and painting a 16 by 16 emblem takes about 20 µs. A set compares every pair, so 1,000 members take about 30 ms, and 10,000 take 2 s.
 
 ## What's proved
-For every call that returns:
-- Every body, whether grown, bred or restored, is one connected piece. It has each requested symmetry, every solid cell and no empty one. Reading the drawing's letters into those marks is only tested.
-- Any two members of a set are distinct, and differ in at least `min_distance` body cells. A set has at most `count` members, and at least one unless `count` is 0.
-- A child keeps every body cell that both parents share. With no mutation, it has no cell that neither has.
-- In `roles`, the body's roles cover exactly the body, and the outline covers exactly the other cells that share a side with it.
+- No call panics, and every call ends, as long as memory lasts. That's no limit on time: a large `count` or `patience` can still take very long.
+- `parse` accepts a drawing exactly when some body obeys it, and it's a rectangle of known letters, and a square if a symmetry needs one.
+- Every body, whether grown, bred or restored, is one connected piece. It has each requested symmetry, every cell drawn as `#`, `A` or `D`, and none drawn as `.`.
+- A template has just the requested symmetries, and allows every body that obeys its drawing. If no cell is solid, it allows those in one connected area.
+- Any two members of a set are distinct, and differ in at least `min_distance` body cells. Each try is grown with the given `fill`, and is kept if it's far enough from the members so far. A set has exactly `count` members, or fewer if its last `patience` tries all missed.
+- A child keeps every body cell that both parents share. With no mutation, it has no cell that neither has. `breed` and `distance` fail only if the templates differ.
+- `restore` gives back any emblem of its template from that emblem's cells, in any order and with any repeats. It refuses every other list.
+- In `roles`, each body cell has a role of its letter's color, the outline covers exactly the other cells that share a side with the body, and no other cell has a role that `is_body`.
+
+Three things limit those proofs:
+- The code and the claims share the function that says where a mirror or a turn takes a cell. It's tested against flipping whole rows and columns.
+- They rely on the claims of Stet's own libraries, which split the drawing into lines and supply the random numbers.
+- Stet doesn't carry the proof that nothing panics over to a program that imports the package. So that program can say `must terminate`, but not `must not panic`.
 
 ## What's only tested
-- Growing and breeding finish, and don't panic.
-- A well-formed template is refused only if no body obeys it, and `restore` accepts what `body_cells` returned.
-- A set is full when there's plenty of room.
-- Seeds repeat, different seeds vary, and a child takes after both parents.
-- Colors, shading and the printed text.
+- A seed gives the same emblem, child or set from one version to the next. tests/seeds.tests pins examples for each symmetry, with and without solid cells.
+- `fill` and `mutation` give about the chances that they name, different seeds vary, any body of a small template can be grown, and a child takes after both parents.
+- A set starts with its seed's own emblem, and asking for more keeps its earlier members.
+- With no solid cell, the area that's chosen is the largest. Specks are dropped and not bridged to, and bridges are short.
+- Which error a refused drawing gets, the order of `body_cells`, shading and the printed text.
