@@ -44,8 +44,12 @@ internal fn join(required: Mask, wanted: Mask, limit: Mask, symmetries: [Symmetr
     routes = cheapest_routes(root, cells, limit)
     proof connected_cells_stay_in_piece(required, routes.reached, limit)
     bridges = plan_bridges(body, targets, routes, symmetries)
+    added = bridges.cells()
     spec before = cells
-    add_all_with_twins(edit cells, bridges.cells(), symmetries)
+
+    // This keeps the search for the invariant's proof short.
+    prove every cell in added { limit.has(cell) }
+    add_all_with_twins(edit cells, added, symmetries)
 
     // The body was a whole piece, and a bridge now touches it, so a cell has been added.
     prove cells.room() < before.room() by {
