@@ -354,6 +354,17 @@ test "with no solid cell, a body outside the chosen area isn't restored" {
   expect template.restore([Cell { x: 0, y: 0 }]) fails InvalidBody {}
 }
 
+// The message that restore gives for a body, or none if it accepts it.
+fn refusal_of(template: Template, body: Mask) -> Text? {
+  _ = template.restore(body.cells()) catch e { return "{e}" }
+  none
+}
+
+test "a body that's only in the wrong area is told so" {
+  expect refusal_of(Template.parse("???.???"), mask_of("....###")) is some(message)
+    and message.contains("area")
+}
+
 test "a cell that's off the grid is refused" {
   stray = Cell { x: each(-1, 1, Int.min_value(), Int.max_value()), y: 0 }
   expect Template.parse("#").restore([Cell { x: 0, y: 0 }, stray]) fails InvalidBody {}
