@@ -18,13 +18,21 @@ data Drawing { rows: List<Text>, symmetries: List<Symmetry> }
 fn Drawing.parse(self) -> Template { Template.parse(@rows.join("\n"), @symmetries) }
 
 fn Drawing.allows(self, body: Mask) -> Bool {
+  @matches_marks(body) and @matches_symmetries(body) and model_is_one_piece(body.cells())
+}
+
+fn Drawing.matches_marks(self, body: Mask) -> Bool {
   for y, row in @rows {
     for x, mark in row.bytes {
       if mark != '?' and body.has(Cell { x, y }) != (mark == '#') { return false }
     }
   }
 
-  @symmetries.all(kind => model_has_symmetry(body, kind)) and model_is_one_piece(body.cells())
+  true
+}
+
+fn Drawing.matches_symmetries(self, body: Mask) -> Bool {
+  @symmetries.all(kind => model_has_symmetry(body, kind))
 }
 
 // Draws a template of up to this size, which may be impossible. A third of them have no solid cell.
@@ -363,6 +371,60 @@ fn refusal_of(template: Template, body: Mask) -> Text? {
 test "a body that's only in the wrong area is told so" {
   expect refusal_of(Template.parse("???.???"), mask_of("....###")) is some(message)
     and message.contains("area")
+}
+
+test "a refused body is told of a rule that it does break" {
+  var rng = random.new(4)
+  for _ in 0..200 {
+    drawing = random_drawing(3, edit rng)
+    template = drawing.parse() catch _ { continue }
+    area = template.grow(1, fill: 100).body
+    for body in every_mask(area.width, area.height) {
+      message = refusal_of(template, body) else continue
+      expect (message.contains("one piece") and not model_is_one_piece(body.cells()))
+        or (message.contains("obeys the template") and not drawing.matches_marks(body))
+        or (message.contains("symmetries") and not drawing.matches_symmetries(body))
+        or (message.contains("area") and not area.has_all(body))
+    }
+  }
+}
+
+// Whether what an error says is true of the drawing.
+fn Drawing.has_fault(self, error: TemplateError) -> Bool {
+  (width, height) = (@rows[0].size, @rows.size)
+  match error {
+    :uneven_row(y) => @rows.find_where(row => row.size != width) == y
+    :unknown_mark(cell) => @rows[cell.y][cell.x] is not '.' | '#' | '?'
+    :not_square(kind) => @symmetries.has(kind) and kind.needs_square and width != height
+    :breaks_symmetry(cell) => {
+      twins = symmetry.with_twins(Mask.of(width, height, other => other == cell), @symmetries)
+      @rows[cell.y][cell.x] == '#' and twins.cells().any(twin => @rows[twin.y][twin.x] == '.')
+    }
+    // parse's claims say that such a drawing is refused only if no body obeys it.
+    :no_connected_body => {
+      @rows.all(row => row.size == width and not row.has('x'))
+        and (width == height or not @symmetries.any(kind => kind.needs_square))
+    }
+  }
+}
+
+test "a refused drawing is told of a fault that it has, and where" {
+  var rng = random.new(5)
+  for _ in 0..2000 {
+    var drawing = random_drawing(8, edit rng)
+    y = rng.below(drawing.rows.size)
+    match rng.below(4) {
+      0 => drawing.rows[y].push('?')
+      1 => drawing.rows[y].insert(rng.below(drawing.rows[y].size), "x")
+      2 => drawing.symmetries.extend(rng.sample(Symmetry.all, 1))
+      else => {}
+    }
+
+    _ = drawing.parse() catch e {
+      expect drawing.has_fault(e)
+      continue
+    }
+  }
 }
 
 test "a cell that's off the grid is refused" {
