@@ -45,7 +45,7 @@ demo/main.stet shows how to color the roles. `stet run demo/main.stet > sheet.sv
 | Solid | `#` | `A` | `D` |
 | Optional | `?` | `a` | `d` |
 
-`.` is empty. Draw the whole shape, and not just half. Solid cells needn't touch, as long as optional cells can join them.
+`.` is empty. Draw the whole shape, and not just half. Solid cells needn't touch, as long as optional cells can join them. A template uses just one connected area: the one with its solid cells, or with none, the largest that has the symmetries.
 
 List any of the symmetries `:left_right`, `:top_bottom` and `:half_turn`, and for a square also `:quarter_turn`, `:diagonal` and `:antidiagonal`. A quarter turn alone makes pinwheels, and some look like swastikas, so add a mirror if nobody will review the results.
 
@@ -58,7 +58,7 @@ List any of the symmetries `:left_right`, `:top_bottom` and `:half_turn`, and fo
 | `emblem.breed(other, seed, mutation = 5)` | Breeds a child. `mutation` is the percent chance that a cell which neither parent has is tried. |
 | `emblem.distance(other)` | Counts the body cells that differ. Like `breed`, it fails if the templates differ. |
 | `emblem.roles(light = :top)` | Returns the picture's rows, with a margin of one cell for the outline. The light can also be `:top_left`, `:top_right` or `:flat`. |
-| `emblem.body_cells()`, `template.restore(cells)` | Lists a body's cells to save, and rebuilds the emblem from them. `restore` fails if they don't obey the template. |
+| `emblem.body_cells()`, `template.restore(cells)` | Lists a body's cells to save, and rebuilds the emblem from them. `restore` fails if they don't obey the template, or are outside the area that it uses. |
 
 The roles are `background`, `outline`, `main`, `main_light`, `main_shadow`, `accent`, `accent_light`, `accent_shadow` and `detail`.
 
@@ -84,4 +84,5 @@ Three things limit those proofs:
 - `fill` and `mutation` give about the chances that they name, different seeds vary, any body of a small template can be grown, and a child takes after both parents.
 - A set starts with its seed's own emblem, and asking for more keeps its earlier members.
 - With no solid cell, the area that's chosen is the largest. Specks are dropped and not bridged to, and bridges are short.
-- Which error a refused drawing gets, the order of `body_cells`, shading and the printed text.
+- The reason that an error gives, and the row or cell that it names, are true of the input.
+- The order of `body_cells`, shading and the printed text.

@@ -53,7 +53,7 @@ pub data InvalidBody {}
 
 pub InvalidBody is Shown {
   fn text(self) -> Text {
-    "the cells aren't one piece that obeys the template and its symmetries"
+    "the cells aren't one piece that obeys the template and its symmetries, in the area it uses"
   }
 }
 
