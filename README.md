@@ -68,14 +68,14 @@ Growing and painting a 16 by 16 emblem takes about 20 µs. A set compares every 
 - No call panics, and every call ends, as long as memory lasts. That's no limit on time: a large `count` or `patience` can still take very long.
 - `parse` accepts a drawing exactly when some body obeys it, and it's a rectangle of known letters, and a square if a symmetry needs one.
 - Every body, whether grown, bred or restored, is one connected piece. It has each requested symmetry, every cell drawn as `#`, `A` or `D`, and none drawn as `.`.
+- On a grid of any size, each mirror or turn moves all the cells as one sheet, and puts the corners where its name says.
 - A template has just the requested symmetries, and allows every body that obeys its drawing. If no cell is solid, it allows those in one connected area.
 - Any two members of a set are distinct, and differ in at least `min_distance` body cells. Each try is grown with the given `fill`, and is kept if it's far enough from the members so far. A set has exactly `count` members, or fewer if its last `patience` tries all missed.
 - A child keeps every body cell that both parents share. With no mutation, it has no cell that neither has. `breed` and `distance` fail only if the templates differ.
 - `restore` gives back any emblem of its template from that emblem's cells, in any order and with any repeats. It refuses every other list.
 - In `roles`, each body cell has a role of its letter's color, the outline covers exactly the other cells that share a side with the body, and no other cell has a role that `is_body`.
 
-Three things limit those proofs:
-- The code and the claims share the function that says where a mirror or a turn takes a cell. It's tested against flipping whole rows and columns.
+Two things limit those proofs:
 - They rely on the claims of Stet's own libraries, which split the drawing into lines and supply the random numbers.
 - Stet doesn't carry the proof that nothing panics over to a program that imports the package. So that program can say `must terminate`, but not `must not panic`.
 

@@ -195,3 +195,36 @@ internal proof fn complement_is_symmetric(mask: Mask, symmetries: [Symmetry]) {
     }
   }
 }
+
+// Every other claim takes image's word for what a symmetry does, so this checks it. A symmetry
+// moves the grid as one stiff sheet, and puts the top corners where its name says. A cell can then
+// land in just one place, which is as many steps from each of those corners as it was before.
+internal proof fn the_grid_moves_as_one(symmetry: Symmetry, cell: Cell, width: Size, height: Size) {
+  require 0 <= cell.x < width and 0 <= cell.y < height
+  require width == height or not symmetry.needs_square
+
+  spec landed = top_corners_after(symmetry, width, height)
+  claim every place: Cell {
+    (place == image(symmetry, cell, width, height))
+      == (0 <= place.x < width
+        and 0 <= place.y < height
+        and steps(place, landed.0) == steps(cell, Cell { x: 0, y: 0 })
+        and steps(place, landed.1) == steps(cell, Cell { x: width - 1, y: 0 }))
+  }
+}
+
+// Where the top left and top right corners land.
+spec fn top_corners_after(symmetry: Symmetry, width: Size, height: Size) -> (Cell, Cell) {
+  (top_left, top_right) = (Cell { x: 0, y: 0 }, Cell { x: width - 1, y: 0 })
+  (bottom_left, bottom_right) = (Cell { x: 0, y: height - 1 }, Cell { x: width - 1, y: height - 1 })
+  match symmetry {
+    :left_right => (top_right, top_left)
+    :top_bottom => (bottom_left, bottom_right)
+    :half_turn => (bottom_right, bottom_left)
+    :quarter_turn => (top_right, bottom_right)
+    :diagonal => (top_left, bottom_left)
+    :antidiagonal => (bottom_right, top_right)
+  }
+}
+
+spec fn steps(a: Cell, b: Cell) -> Int { (a.x - b.x).abs() + (a.y - b.y).abs() }
