@@ -15,7 +15,7 @@
 6. The picture shows exactly the body, with an unbroken outline around it.
 7. The same template and seed always give me the same emblem.
 8. An emblem whose cells I saved can always be restored.
-9. No input makes a call panic or run forever.
+9. No drawing, seed or list of cells makes a call panic or run forever, and nor does any number that's in its parameter's range.
 
 ## Other rules
 - An optional cell is solid if a symmetry pairs it with a solid cell, and empty if with an empty one. A solid cell that's paired with an empty one is refused.

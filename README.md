@@ -60,12 +60,14 @@ List any of the symmetries `:left_right`, `:top_bottom` and `:half_turn`, and fo
 | `emblem.roles(light = :top)` | Returns the picture's rows, with a margin of one cell for the outline. The light can also be `:top_left`, `:top_right` or `:flat`. |
 | `emblem.body_cells()`, `template.restore(cells)` | Lists a body's cells to save, and rebuilds the emblem from them. `restore` fails if they don't obey the template, or are outside the area that it uses. |
 
+`fill` and `mutation` are a `Percent`, from 0 to 100. `patience` is a `Tries`, of 1 or more, and `count` and `min_distance` are a `Size`, which can't be negative. **Passing a number outside its range panics,** so check one from outside first, as in `emblems.Percent.of(n) else fail …`.
+
 The roles are `background`, `outline`, `main`, `main_light`, `main_shadow`, `accent`, `accent_light`, `accent_shadow` and `detail`.
 
 Growing and painting a 16 by 16 emblem takes about 20 µs. A set compares every pair, so 1,000 members take about 30 ms, and 10,000 take 2 s.
 
 ## What's proved
-- No call panics, and every call ends, as long as memory lasts. That's no limit on time: a large `count` or `patience` can still take very long.
+- Given numbers in their ranges, no call panics, and every call ends, as long as memory lasts. That's no limit on time: a large `count` or `patience` can still take very long.
 - `parse` accepts a drawing exactly when some body obeys it, and it's a rectangle of known letters, and a square if a symmetry needs one.
 - Every body, whether grown, bred or restored, is one connected piece. It has each requested symmetry, every cell drawn as `#`, `A` or `D`, and none drawn as `.`.
 - On a grid of any size, each mirror or turn moves all the cells as one sheet, and puts the corners where its name says.
@@ -77,7 +79,7 @@ Growing and painting a 16 by 16 emblem takes about 20 µs. A set compares every 
 
 Two things limit those proofs:
 - They rely on the claims of Stet's own libraries, which split the drawing into lines and supply the random numbers.
-- Stet doesn't carry the proof that nothing panics over to a program that imports the package. So that program can say `must terminate`, but not `must not panic`.
+- A program that imports the package can't say `must not panic`, since Stet doesn't carry over the proofs that rest on this package's `proved require`s. It can say `must terminate` and `must only panic explicitly`, which also proves that its numbers are in range.
 
 ## What's only tested
 - A seed gives the same emblem, child or set from one version to the next. tests/seeds.tests pins examples for each symmetry, with and without solid cells.

@@ -1,6 +1,6 @@
 #!/bin/sh
 # Adds the package to a new program, as a user would. They should be warned of nothing, and be able
-# to prove that their own calls always end.
+# to prove that their own calls always end, and pass only numbers that are in range.
 set -eu
 
 package=$(pwd)
@@ -15,17 +15,26 @@ if grep -E 'panic|unproved|terminate' ../added.txt; then exit 1; fi
 
 rm -f src/main.tests
 cat >src/main.stet <<'END'
+must only panic explicitly
 must terminate
 
 import pixel/emblems { Template }
 
 fn main() {
+  n = Env.args().size
+  fill = emblems.Percent.of(n) else return
   template = Template.parse("?#?\n???", [:left_right])
   child = template.grow(seed: 1).breed(template.grow(seed: 2), seed: 3)
   Console.print("{template.restore(child.body_cells())}")
-  for member in template.grow_set(count: 8, min_distance: 1, seed: 1) {
+  for member in template.grow_set(count: 8, min_distance: 1, seed: 1, fill: fill) {
     Console.print("{member.distance(child)}")
   }
 }
 END
 stet prove --thorough
+
+# Without its check, the same program is refused.
+sed 's/fill = .*/fill = n/' src/main.stet >../unchecked.stet
+mv ../unchecked.stet src/main.stet
+if stet prove >../unchecked.txt 2>&1; then exit 1; fi
+grep 'src/main.stet:.*unproved.*Percent' ../unchecked.txt
