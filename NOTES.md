@@ -1,6 +1,9 @@
 # Notes
 
 ## Open questions about the spec
+- What should a drawing with no solid cell and several separate areas do? Taken as using only one, so the right half of `???.???` is never grown or restored, and nothing says so. `parse` could refuse such a drawing, or each seed could pick an area. Either would affect stored seeds.
+- May a whole body be as small as a speck? Taken as yes. With no solid cell and no symmetry, about 2% of a 5 by 5 template's emblems have only one or two cells, and 13% of their children do. A smallest size could be an option.
+- Should a symmetry apply to colors too? Taken as no, so a `D` that's drawn on one side of a mirror gives one eye. `parse` could mirror the colors, or refuse them.
 - Does "connected" count cells that meet only at a corner? Taken as no: they have to share a side.
 - Which cells count when emblems "differ"? Taken as body cells, the stricter reading, so that a changed outline or shade doesn't count toward the distance.
 - May a set come back short when a full one exists? Taken as yes, since finding the largest set is a hard search. The caller says how long to keep trying.
@@ -23,7 +26,7 @@
 - Blank lines around a drawing are ignored. A space isn't a mark, and is refused.
 - A speck is a piece that isn't joined to the body. A hole stays, and is outlined.
 - Optional cells that can't be joined to the solid ones are never used. With no solid cell, only the largest connected area that has the symmetries is used, or the first in reading order on a tie. `restore` refuses a body from any other area.
-- Cells are added to join solid or shared cells, even at a fill of 0.
+- Cells are added to join solid or shared cells, even at a fill of 0. Each takes a cheapest route to the first of them in reading order, so together the bridges may add several times the fewest cells that would do.
 - Only a seed's low 64 bits count.
 - Asking for a larger set, or giving it more patience, keeps the earlier members in order.
 - A child is the same whichever parent is first. Shared cells are never lost, so a line that's bred only within itself slowly fills out by mutation.

@@ -85,6 +85,6 @@ Two things limit those proofs:
 - A seed gives the same emblem, child or set from one version to the next. tests/seeds.tests pins examples for each symmetry, with and without solid cells.
 - `fill` and `mutation` give about the chances that they name, different seeds vary, any body of a small template can be grown, and a child takes after both parents.
 - A set starts with its seed's own emblem, and asking for more keeps its earlier members.
-- With no solid cell, the area that's chosen is the largest. Specks are dropped and not bridged to, and bridges are short.
+- With no solid cell, the area that's chosen is the largest. Specks are dropped and not bridged to, and a bridge goes the long way if that adds fewer cells.
 - The reason that an error gives, and the row or cell that it names, are true of the input.
 - The order of `body_cells`, shading and the printed text.
