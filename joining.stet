@@ -54,7 +54,7 @@ internal fn join(required: Mask, wanted: Mask, limit: Mask, symmetries: [Symmetr
     // The body was a whole piece, and a bridge now touches it, so a cell has been added.
     prove cells.room() < before.room() by {
       prove bridges.is_within(cells) and not is_whole(body, bridges)
-      prove not is_whole(body, cells)
+      prove not is_whole(body, cells)  // It was whole before, so the cells can't be the same.
     }
   }
 
