@@ -2,6 +2,8 @@
 
 pub module
 
+part roster
+
 must not panic
 must terminate
 
