@@ -71,6 +71,21 @@ pub fn Roster.admit(edit self, take emblem: Emblem) fails DifferentTemplates | C
   @members.push(emblem)
 }
 
+// Takes a member out, which frees its place. Returns false if the emblem wasn't a member.
+pub fn Roster.remove(edit self, emblem: Emblem) -> Bool fails DifferentTemplates {
+  if emblem.template != @template { fail DifferentTemplates {} }
+  position = @members.find(emblem) else return false
+  @members.remove(position)
+  true
+}
+
+// Moves a member to the end of the reserved list. Returns false if the emblem wasn't a member.
+pub fn Roster.retire(edit self, take emblem: Emblem) -> Bool fails DifferentTemplates {
+  if not @remove(emblem) { return false }
+  @reserved.push(emblem)
+  true
+}
+
 // On a tie, a reserved emblem comes before a member, and then the earlier one.
 fn Roster.nearest_clash(self, emblem: Emblem) -> Clash? {
   least = max(@min_distance, 1)

@@ -92,3 +92,28 @@ test "a refusal says in words what its data does, counting from 1" {
   expect start_message(strangers(), []) == "reserved emblem 1 comes from a different template"
   expect start_message([], [bar(1)] + strangers()) == "member 2 comes from a different template"
 }
+
+test "a removed member frees its place, and a retired one doesn't" {
+  var roster = bar_roster(1, reserved: [5], members: [1, 2, 3, 4])
+  expect roster.remove(bar(1)) and lengths(roster.members) == [2, 3, 4]
+  roster.admit(bar(1))
+  expect roster.retire(bar(2))
+  expect try_admit(edit roster, bar(2)) == with_reserved(2, distance: 0, position: 1)
+  expect roster == bar_roster(1, reserved: [5, 2], members: [3, 4, 1])
+}
+
+test "removing or retiring what isn't a member says so, and changes nothing" {
+  var roster = bar_roster(2, reserved: [1], members: [3])
+  outsider = bar(each(1, 2, 5))
+  expect not roster.remove(outsider)
+  expect not roster.retire(outsider)
+  expect roster == bar_roster(2, reserved: [1], members: [3])
+}
+
+test "case 4: an emblem of another template can't be removed or retired" {
+  stranger = each(strangers())
+  var roster = bar_roster(1, members: [1, 2, 3, 4, 5])
+  expect roster.remove(stranger) fails DifferentTemplates {}
+  expect roster.retire(stranger) fails DifferentTemplates {}
+  expect roster == bar_roster(1, members: [1, 2, 3, 4, 5])
+}
