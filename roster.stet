@@ -86,6 +86,50 @@ pub fn Roster.retire(edit self, take emblem: Emblem) -> Bool fails DifferentTemp
   true
 }
 
+// Grows up to count new members, and returns them. It comes back short once patience tries in a row
+// have clashed. Asking again with the same seed carries on, but first repeats the earlier tries, so
+// a fresh seed is quicker.
+pub fn Roster.grow(
+  edit self,
+  count: Size,
+  seed: i128,
+  fill: Percent = 50,
+  patience: Tries = 1000,
+) -> List<Emblem> {
+  var rng = random.stream(seed, growing_stream), newcomers = List<Emblem>(), misses = 0
+
+  // Whether this call has tried each reserved emblem, and then each member.
+  var was_tried = List.filled(@reserved.size + @members.size, false)
+  while newcomers.size < count and misses < patience {
+    decreases (count - newcomers.size, was_tried.count(tried => not tried), patience - misses)
+
+    candidate = Emblem {
+      body: bodies.grow(@template.layout.value, fill, edit rng),
+      template: @template,
+    }
+
+    clash = @nearest_clash(candidate) else {
+      @members.push(candidate)
+      newcomers.push(candidate)
+      was_tried.push(true)
+      misses = 0
+      continue
+    }
+
+    // An emblem that's already here may have joined in an earlier call with this seed. The misses
+    // started again then, so they do now, or this call would give up before it got as far.
+    at = if clash.is_reserved { clash.position } else { @reserved.size + clash.position }
+    if clash.distance == 0 and not was_tried[at] {
+      was_tried[at] = true
+      misses = 0
+    } else {
+      misses += 1
+    }
+  }
+
+  newcomers
+}
+
 // On a tie, a reserved emblem comes before a member, and then the earlier one.
 fn Roster.nearest_clash(self, emblem: Emblem) -> Clash? {
   least = max(@min_distance, 1)

@@ -117,3 +117,90 @@ test "case 4: an emblem of another template can't be removed or retired" {
   expect roster.retire(stranger) fails DifferentTemplates {}
   expect roster == bar_roster(1, members: [1, 2, 3, 4, 5])
 }
+
+const creature = ".a?????a.\n??#####??\n?#D###D#?\n???###???\n.??aAa??.\n.?#...#?."
+
+fn creatures() -> Template { Template.parse(creature, [:left_right]) }
+fn combs() -> Template { Template.parse("?????\n#####\n?????") }
+
+test "case 2: growing keeps clear of the reserved emblems" {
+  var roster = bar_roster(2, reserved: [1, 2])
+  newcomers = roster.grow(3, seed: 1)
+  expect lengths(newcomers) is [4 | 5] and roster.members == newcomers
+}
+
+test "case 3: growing fills a removed member's place, but not a retired one's" {
+  var roster = bar_roster(2, members: [1, 3, 5])
+  expect roster.grow(1, seed: 1).is_empty()
+  expect roster.remove(bar(3))
+  expect roster.grow(1, seed: 1) == [bar(3)]
+  expect lengths(roster.members) == [1, 5, 3]
+  expect roster.retire(bar(3))
+  expect roster.grow(1, seed: 1).is_empty()
+  expect try_admit(edit roster, bar(3)) == with_reserved(3, distance: 0, position: 0)
+  expect not roster.remove(bar(3))
+  expect roster == bar_roster(2, reserved: [3], members: [1, 5])
+}
+
+test "case 7: a second seed's emblems keep clear of the first's" {
+  var roster = Roster.start(creatures(), 10)
+  first = roster.grow(8, seed: 1)
+  expect first.size == 8 and first == creatures().grow_set(8, 10, seed: 1)
+  second = roster.grow(20, seed: 2)
+  expect second.size > 0 and roster.members == first + second
+  for j, member in roster.members {
+    expect roster.members[..j].all(earlier => earlier.distance(member) >= 10)
+  }
+}
+
+test "a roster that holds nothing grows exactly the set for the same numbers" {
+  (min_distance, fill, patience) = (each(0, 1, 3), each(10, 80), each(1, 2, 5))
+  template = each(bars(), combs())
+  for seed in 0..10 {
+    var roster = Roster.start(template, min_distance)
+    expect roster.grow(12, seed, fill, patience)
+      == template.grow_set(12, min_distance, seed, fill, patience)
+  }
+}
+
+test "by default a roster waits for 1000 misses" {
+  // These seeds find a second member after exactly 999 and 1000 misses.
+  (seed, size) = each((729, 2), (2269, 1))
+  var roster = Roster.start(Template.parse("?#?"), 2)
+  expect roster.grow(2, seed, fill: 3).size == size
+}
+
+fn reloaded(roster: Roster) -> Roster {
+  template = roster.template
+  reserved = roster.reserved.map(emblem => template.restore(emblem.body_cells()))
+  members = roster.members.map(emblem => template.restore(emblem.body_cells()))
+  Roster.start(template, roster.min_distance, reserved, members)
+}
+
+test "growing again carries on, even with little patience and a reload in between" {
+  (min_distance, fill, patience, first) = (each(1, 2, 3), each(15, 50), each(1, 2, 4), each(1, 5))
+  for seed in 0..10 {
+    var at_once =
+      Roster.start(combs(), min_distance, reserved: combs().grow_set(2, 1, seed + 20, fill))
+    _ = at_once.grow(3, seed + 10, fill)
+
+    var in_parts = copy at_once
+    earlier = in_parts.grow(first, seed, fill, patience)
+    in_parts = reloaded(in_parts)
+    later = in_parts.grow(8 - first, seed, fill, patience)
+    expect earlier + later == at_once.grow(8, seed, fill, patience)
+    expect in_parts == at_once
+  }
+}
+
+test "retiring members doesn't stall their seed" {
+  var roster = Roster.start(creatures(), 1)
+  for member in roster.grow(5, seed: 1, patience: 1) { expect roster.retire(member) }
+  expect roster.grow(3, seed: 1, patience: 1) == creatures().grow_set(8, 1, seed: 1)[5..]
+}
+
+test "growing ends, even with the largest numbers" {
+  var roster = bar_roster(1 << 56)
+  expect roster.grow(0, seed: 1).is_empty()
+  expect roster.grow(1 << 56, seed: 1).size == 1
+}
