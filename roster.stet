@@ -96,18 +96,54 @@ pub fn Roster.grow(
   fill: Percent = 50,
   patience: Tries = 1000,
 ) -> List<Emblem> {
-  var rng = random.stream(seed, growing_stream), newcomers = List<Emblem>(), misses = 0
+  @recruit(count, :grown(fill), random.stream(seed, growing_stream), patience)
+}
+
+// Breeds up to count children, which join the members, and returns them. The parents needn't be in
+// the roster. It comes back short, and carries on, as grow does.
+pub fn Roster.breed_litter(
+  edit self,
+  mother: Emblem,
+  father: Emblem,
+  count: Size,
+  seed: i128,
+  mutation: Percent = 5,
+  patience: Tries = 1000,
+) -> List<Emblem> fails DifferentTemplates {
+  if mother.template != @template or father.template != @template { fail DifferentTemplates {} }
+  origin = Origin.bred(mother.body, father.body, mutation)
+  @recruit(count, origin, random.stream(seed, breeding_stream), patience)
+}
+
+// Where a call's tries come from.
+type Origin = grown(fill: Percent) | bred(mother: Mask, father: Mask, mutation: Percent)
+
+fn Origin.next_try(self, template: Template, edit rng: random.Rng) -> Emblem {
+  body = match self {
+    :grown(fill) => bodies.grow(template.layout.value, fill, edit rng)
+    :bred(mother, father, mutation) =>
+      bodies.breed(template.layout.value, mother, father, mutation, edit rng)
+  }
+
+  Emblem { body, template }
+}
+
+// Admits each try that doesn't clash, until count have joined or patience in a row have missed.
+fn Roster.recruit(
+  edit self,
+  count: Size,
+  origin: Origin,
+  take rng: random.Rng,
+  patience: Tries,
+) -> List<Emblem> {
+  var newcomers = List<Emblem>(), misses = 0
 
   // Whether this call has tried each reserved emblem, and then each member.
   var was_tried = List.filled(@reserved.size + @members.size, false)
   while newcomers.size < count and misses < patience {
     decreases (count - newcomers.size, was_tried.count(tried => not tried), patience - misses)
 
-    candidate = Emblem {
-      body: bodies.grow(@template.layout.value, fill, edit rng),
-      template: @template,
-    }
-
+    candidate = origin.next_try(@template, edit rng)
     clash = @nearest_clash(candidate) else {
       @members.push(candidate)
       newcomers.push(candidate)

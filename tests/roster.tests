@@ -204,3 +204,73 @@ test "growing ends, even with the largest numbers" {
   expect roster.grow(0, seed: 1).is_empty()
   expect roster.grow(1 << 56, seed: 1).size == 1
 }
+
+test "case 5: a litter comes back short, and its mutation isn't raised" {
+  var roster = bar_roster(1, members: [2, 5])
+  litter = roster.breed_litter(bar(2), bar(5), 5, seed: 1, mutation: 0)
+  expect lengths(litter).sorted() == [3, 4] and roster.members == [bar(2), bar(5)] + litter
+  expect roster.breed_litter(bar(3), bar(3), 5, seed: 1, mutation: 0).is_empty()
+
+  var empty = bar_roster(1)
+  expect empty.breed_litter(bar(3), bar(3), 5, seed: 1, mutation: 0) == [bar(3)]
+}
+
+fn row(y: Int) -> List<Cell> { List.filled_by(5, x => Cell { x, y }) }
+
+test "case 6: a litter starts with its seed's child, and is the same however it's asked for" {
+  (top, bottom) = (combs().restore(row(0) + row(1)), combs().restore(row(1) + row(2)))
+  var roster = Roster.start(combs(), 3), swapped = copy roster, in_parts = copy roster
+  litter = roster.breed_litter(top, bottom, 4, seed: 7)
+  expect litter.size == 4 and litter[0] == top.breed(bottom, seed: 7)
+  for child in litter { expect row(1).all(cell => child.body_cells().has(cell)) }
+  expect swapped.breed_litter(bottom, top, 4, seed: 7) == litter
+  expect in_parts.breed_litter(top, bottom, 1, seed: 7) == litter[..1]
+  expect in_parts.breed_litter(top, bottom, 3, seed: 7) == litter[1..]
+}
+
+test "case 4: a parent of another template is refused, even for a litter of 0" {
+  stranger = each(strangers())
+  (mother, father) = each((stranger, bar(3)), (bar(3), stranger), (stranger, stranger))
+  var roster = bar_roster(1, members: [5])
+  expect roster.breed_litter(mother, father, each(0, 3), seed: 1) fails DifferentTemplates {}
+  expect roster == bar_roster(1, members: [5])
+}
+
+test "any litter starts with its seed's child, whichever parent is first" (
+  a: Int,
+  b: Int,
+  seed: i128,
+  mutation: emblems.Percent,
+) {
+  (mother, father) = (creatures().grow(a), creatures().grow(b))
+  var roster = Roster.start(creatures(), 3), swapped = copy roster
+  litter = roster.breed_litter(mother, father, 4, seed, mutation, patience: 3)
+  expect litter[0] == mother.breed(father, seed, mutation)
+  expect swapped.breed_litter(father, mother, 4, seed, mutation, patience: 3) == litter
+}
+
+test "by default a litter has a mutation of 5, and waits for 1000 misses" {
+  bare = combs().restore(row(1))
+  var roster = Roster.start(combs(), 1), spelled_out = copy roster
+  expect roster.breed_litter(bare, bare, 2000, seed: 1)
+    == spelled_out.breed_litter(bare, bare, 2000, seed: 1, mutation: 5, patience: 1000)
+}
+
+test "breeding again carries on, even with little patience and a reload in between" {
+  (min_distance, mutation, patience, first) = (each(1, 2), each(0, 20), each(1, 2, 4), each(1, 5))
+
+  // With no solid cell, the parents may share nothing.
+  template = each(combs(), Template.parse("????\n????\n????"))
+  for seed in 0..10 {
+    var at_once = Roster.start(template, min_distance)
+    parents = at_once.grow(2, seed, fill: 35)
+    (mother, father) = (parents[0], parents[1])
+
+    var in_parts = copy at_once
+    earlier = in_parts.breed_litter(mother, father, first, seed, mutation, patience)
+    in_parts = reloaded(in_parts)
+    later = in_parts.breed_litter(father, mother, 8 - first, seed, mutation, patience)
+    expect earlier + later == at_once.breed_litter(mother, father, 8, seed, mutation, patience)
+    expect in_parts == at_once
+  }
+}
