@@ -96,7 +96,8 @@ pub fn Roster.grow(
   fill: Percent = 50,
   patience: Tries = 1000,
 ) -> List<Emblem> {
-  @recruit(count, :grown(fill), random.stream(seed, growing_stream), patience)
+  var rng = random.stream(seed, growing_stream)
+  @recruit(count, :grown(fill), edit rng, patience)
 }
 
 // Breeds up to count children, which join the members, and returns them. The parents needn't be in
@@ -111,8 +112,8 @@ pub fn Roster.breed_litter(
   patience: Tries = 1000,
 ) -> List<Emblem> fails DifferentTemplates {
   if mother.template != @template or father.template != @template { fail DifferentTemplates {} }
-  origin = Origin.bred(mother.body, father.body, mutation)
-  @recruit(count, origin, random.stream(seed, breeding_stream), patience)
+  var rng = random.stream(seed, breeding_stream)
+  @recruit(count, :bred(mother.body, father.body, mutation), edit rng, patience)
 }
 
 // Where a call's tries come from.
@@ -133,7 +134,7 @@ fn Roster.recruit(
   edit self,
   count: Size,
   origin: Origin,
-  take rng: random.Rng,
+  edit rng: random.Rng,
   patience: Tries,
 ) -> List<Emblem> {
   var newcomers = List<Emblem>(), misses = 0
