@@ -14,6 +14,7 @@ import ./drawings { has_solid, is_well_formed, letters_of, obeys }
 import ./layout as layouts
 import ./layout { Layout }
 import ./mask { Mask }
+import ./packed { Packed }
 import ./picture
 import ./pieces { lists }
 import ./symmetry

@@ -2,8 +2,8 @@
 
 part of emblems
 
-// Two emblems clash if they're equal, or differ in fewer than min_distance body cells. A roster has
-// no state but these four fields, so that saving them saves all of its behavior.
+// Two emblems clash if they're equal, or differ in fewer than min_distance body cells. What a
+// roster does depends only on its public fields, so that saving those saves all of it.
 pub type Roster {
   pub readonly template: Template,
   pub readonly min_distance: Size,
@@ -11,6 +11,8 @@ pub type Roster {
   pub readonly reserved: List<Emblem>,
   // These are in the order they joined.
   pub readonly members: List<Emblem>,
+  // The bodies of the reserved emblems and then the members. An index into this is called a slot.
+  packed_bodies: List<Packed>,
 }
 
 pub Roster is Equal
@@ -54,21 +56,28 @@ pub fn Roster.start(
     fail :reserved_of_another_template(position)
   }
 
-  var roster = Roster { template, min_distance, reserved, members: [] }
+  packed_bodies = reserved.map(emblem => Packed.of(emblem.body))
+  var roster = Roster { template, min_distance, reserved, members: [], packed_bodies }
   for position, member in members {
-    if member.template != template { fail :member_of_another_template(position) }
-    if roster.nearest_clash(member) is some(clash) { fail :member_clashes(position, clash) }
-    roster.members.push(member)
+    roster.admit(member) catch refusal {
+      match refusal {
+        DifferentTemplates(_) => fail :member_of_another_template(position)
+        Clash(clash) => fail :member_clashes(position, clash)
+      }
+    }
   }
 
   roster
 }
 
 // Adds an emblem to the end of the members, unless it clashes.
-pub fn Roster.admit(edit self, take emblem: Emblem) fails DifferentTemplates | Clash {
+pub fn Roster.admit(edit self, emblem: Emblem) fails DifferentTemplates | Clash {
   if emblem.template != @template { fail DifferentTemplates {} }
-  if @nearest_clash(emblem) is some(clash) { fail clash }
-  @members.push(emblem)
+  Near { slot, distance } = @admit_unless_near(emblem) else return
+  is_reserved = slot < @reserved.size
+  position = if is_reserved { slot } else { slot - @reserved.size }
+  nearest = if is_reserved { @reserved[position] } else { @members[position] }
+  fail Clash { nearest, distance, is_reserved, position }
 }
 
 // Takes a member out, which frees its place. Returns false if the emblem wasn't a member.
@@ -76,12 +85,14 @@ pub fn Roster.remove(edit self, emblem: Emblem) -> Bool fails DifferentTemplates
   if emblem.template != @template { fail DifferentTemplates {} }
   position = @members.find(emblem) else return false
   @members.remove(position)
+  @packed_bodies.remove(@reserved.size + position)
   true
 }
 
 // Moves a member to the end of the reserved list. Returns false if the emblem wasn't a member.
 pub fn Roster.retire(edit self, take emblem: Emblem) -> Bool fails DifferentTemplates {
   if not @remove(emblem) { return false }
+  @packed_bodies.insert(@reserved.size, Packed.of(emblem.body))
   @reserved.push(emblem)
   true
 }
@@ -139,58 +150,49 @@ fn Roster.recruit(
 ) -> List<Emblem> {
   var newcomers = List<Emblem>(), misses = 0
 
-  // Whether this call has tried each reserved emblem, and then each member.
-  var was_tried = List.filled(@reserved.size + @members.size, false)
+  // Whether this call has tried the emblem in each slot.
+  var was_tried = List.filled(@packed_bodies.size, false)
   while newcomers.size < count and misses < patience {
     decreases (count - newcomers.size, was_tried.count(tried => not tried), patience - misses)
 
     candidate = origin.next_try(@template, edit rng)
-    clash = @nearest_clash(candidate) else {
-      @members.push(candidate)
-      newcomers.push(candidate)
-      was_tried.push(true)
-      misses = 0
-      continue
-    }
-
-    // An emblem that's already here may have joined in an earlier call with this seed. The misses
-    // started again then, so they do now, or this call would give up before it got as far.
-    at = if clash.is_reserved { clash.position } else { @reserved.size + clash.position }
-    if clash.distance == 0 and not was_tried[at] {
-      was_tried[at] = true
-      misses = 0
-    } else {
-      misses += 1
+    match @admit_unless_near(candidate) {
+      none => {
+        newcomers.push(candidate)
+        was_tried.push(true)
+        misses = 0
+      }
+      // An emblem that's already here may have joined in an earlier call with this seed. The misses
+      // started again then, so they do now, or this call would give up before it got as far.
+      some(Near { slot, distance: 0 }) if not was_tried[slot] => {
+        was_tried[slot] = true
+        misses = 0
+      }
+      some(_) => misses += 1
     }
   }
 
   newcomers
 }
 
-// On a tie, a reserved emblem comes before a member, and then the earlier one.
-fn Roster.nearest_clash(self, emblem: Emblem) -> Clash? {
-  least = max(@min_distance, 1)
-  reserved = nearest_below(least, emblem, @reserved)
-  if nearest_below(reserved?.distance else least, emblem, @members)
-      is some(Near { position, distance }) {
-    return Clash { nearest: @members[position], distance, is_reserved: false, position }
-  }
+data Near { slot: Size, distance: Int }
 
-  Near { position, distance } = try reserved
-  Clash { nearest: @reserved[position], distance, is_reserved: true, position }
+// Adds an emblem to the members, or else returns the nearest one that it clashes with.
+fn Roster.admit_unless_near(edit self, emblem: Emblem) -> Near? {
+  body = Packed.of(emblem.body)
+  if nearest_below(max(@min_distance, 1), body, @packed_bodies) is some(near) { return near }
+  @members.push(emblem)
+  @packed_bodies.push(body)
+  none
 }
 
-data Near { position: Size, distance: Int }
-
-// Finds the first of the others that's nearest to an emblem, if its distance is below the limit.
-fn nearest_below(limit: Int, emblem: Emblem, others: [Emblem]) -> Near? {
-  var nearest: Near? = none
-  for position, other in others {
-    enough = nearest?.distance else limit
-    distance = other.body.count_differences(emblem.body, enough)
-    if distance < enough { nearest = Near { position, distance } }
-    if distance == 0 { break }
+// Finds the first of the others that's nearest to a body, if its distance is below the limit.
+fn nearest_below(limit: Int, body: Packed, others: [Packed]) -> Near? {
+  var nearest = Near { slot: 0, distance: limit }
+  for slot, other in others {
+    distance = other.count_differences(body)
+    if distance < nearest.distance { nearest = Near { slot, distance } }
   }
 
-  nearest
+  if nearest.distance < limit { nearest } else { none }
 }
