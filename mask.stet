@@ -146,7 +146,7 @@ internal spec fn Mask.cells_apart(self, other: Mask) -> Int {
   range_list(0, @height).sum(y => @cells_apart_in_row(other, y))
 }
 
-spec fn Mask.cells_apart_in_row(self, other: Mask, y: Int) -> Int {
+internal spec fn Mask.cells_apart_in_row(self, other: Mask, y: Int) -> Int {
   require 0 <= y < @height
   claim result >= 0
 
@@ -204,6 +204,31 @@ internal proof fn same_cells_are_equal(a: Mask, b: Mask) {
     prove every x in 0..a.width { a.rows[y][x] == b.rows[y][x] } by {
       agree_at(a, b, Cell { x, y })
     }
+  }
+}
+
+internal proof fn distance_is_symmetric(a: Mask, b: Mask) {
+  require a.is_sized_like(b)
+  claim a.cells_apart(b) == b.cells_apart(a)
+
+  prove every y in 0..a.height { a.cells_apart_in_row(b, y) == b.cells_apart_in_row(a, y) }
+}
+
+internal proof fn only_equal_masks_are_0_apart(a: Mask, b: Mask) {
+  require a.is_sized_like(b)
+  claim a.cells_apart(b) >= 0 and (a.cells_apart(b) == 0) == (a == b)
+
+  if a == b {
+    prove every y in 0..a.height { a.cells_apart_in_row(b, y) == 0 }
+  } else if a.cells_apart(b) == 0 {
+    prove every y in 0..a.height { a.cells_apart_in_row(b, y) == 0 }
+    prove every cell: Cell {
+      if a.is_on_grid(cell) { a.has(cell) == b.has(cell) }
+    } by {
+      prove a.cells_apart_in_row(b, cell.y) == 0
+    }
+
+    same_cells_are_equal(a, b)
   }
 }
 

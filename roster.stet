@@ -14,6 +14,11 @@ pub type Roster {
   // The bodies of the reserved emblems and then the members. An index into this is called a slot.
   packed_bodies: List<Packed>,
 }
+  // No member ever clashes with another member or with a reserved emblem.
+  claim are_clear(@members, @reserved, @min_distance)
+  claim are_of(@template, @reserved) and are_of(@template, @members)
+  claim @packed_bodies.size == @reserved.size + @members.size
+  claim every slot, body in @packed_bodies { body.packs((@reserved + @members)[slot].body) }
 
 pub Roster is Equal
 
@@ -52,6 +57,18 @@ pub fn Roster.start(
   reserved: [Emblem] = [],
   members: [Emblem] = [],
 ) -> Roster fails StartError {
+  // Any roster's own lists pass this test.
+  claim succeeds
+    == (are_of(template, reserved)
+      and are_of(template, members)
+      and are_clear(members, reserved, min_distance))
+  claim if succeeds {
+    result.template == template
+      and result.min_distance == min_distance
+      and result.reserved == reserved
+      and result.members == members
+  }
+
   if reserved.find_where(emblem => emblem.template != template) is some(position) {
     fail :reserved_of_another_template(position)
   }
@@ -59,6 +76,9 @@ pub fn Roster.start(
   packed_bodies = reserved.map(emblem => Packed.of(emblem.body))
   var roster = Roster { template, min_distance, reserved, members: [], packed_bodies }
   for position, member in members {
+    invariant roster.template == template and roster.min_distance == min_distance
+    invariant roster.reserved == reserved and roster.members == members[..position]
+
     roster.admit(member) catch refusal {
       match refusal {
         DifferentTemplates(_) => fail :member_of_another_template(position)
@@ -72,6 +92,21 @@ pub fn Roster.start(
 
 // Adds an emblem to the end of the members, unless it clashes.
 pub fn Roster.admit(edit self, emblem: Emblem) fails DifferentTemplates | Clash {
+  spec held = (old self).held()
+  claim (fails DifferentTemplates) == (emblem.template != @template)
+  claim succeeds == (emblem.template == @template and is_clear_of(held, emblem, @min_distance))
+  claim if succeeds { @has_gained([emblem], old self) } else { self == old self }
+
+  // A refusal names the nearest emblem. On a tie, reserved comes first, and then the earlier one.
+  claim if fails Clash { nearest, distance, is_reserved, position } {
+    slot = if is_reserved { position } else { @reserved.size + position }
+    is_first_nearest(held, slot, emblem)
+      and is_reserved == (slot < @reserved.size)
+      and nearest == held[slot]
+      and distance == nearest.body.cells_apart(emblem.body)
+      and clashes(nearest, emblem, @min_distance)
+  }
+
   if emblem.template != @template { fail DifferentTemplates {} }
   Near { slot, distance } = @admit_unless_near(emblem) else return
   is_reserved = slot < @reserved.size
@@ -82,6 +117,14 @@ pub fn Roster.admit(edit self, emblem: Emblem) fails DifferentTemplates | Clash 
 
 // Takes a member out, which frees its place. Returns false if the emblem wasn't a member.
 pub fn Roster.remove(edit self, emblem: Emblem) -> Bool fails DifferentTemplates {
+  claim fails == (emblem.template != @template)
+  claim if succeeds { result == (old @members).has(emblem) }
+  claim if succeeds and result {
+    @has_lost(emblem, old self) and @reserved == old @reserved
+  } else {
+    self == old self
+  }
+
   if emblem.template != @template { fail DifferentTemplates {} }
   position = @members.find(emblem) else return false
   @members.remove(position)
@@ -91,7 +134,19 @@ pub fn Roster.remove(edit self, emblem: Emblem) -> Bool fails DifferentTemplates
 
 // Moves a member to the end of the reserved list. Returns false if the emblem wasn't a member.
 pub fn Roster.retire(edit self, take emblem: Emblem) -> Bool fails DifferentTemplates {
+  claim fails == (emblem.template != @template)
+  claim if succeeds { result == (old @members).has(emblem) }
+  claim if succeeds and result {
+    @has_lost(emblem, old self) and @reserved == old @reserved + [emblem]
+  } else {
+    self == old self
+  }
+
   if not @remove(emblem) { return false }
+  prove every member in @members { not clashes(emblem, member, @min_distance) } by {
+    mask.distance_is_symmetric(emblem.body, member.body)
+  }
+
   @packed_bodies.insert(@reserved.size, Packed.of(emblem.body))
   @reserved.push(emblem)
   true
@@ -107,6 +162,9 @@ pub fn Roster.grow(
   fill: Percent = 50,
   patience: Tries = 1000,
 ) -> List<Emblem> {
+  claim result.size <= count and @has_gained(result, old self)
+  claim before bodies.grow(_, chance, _) { chance == fill }
+
   var rng = random.stream(seed, growing_stream)
   @recruit(count, :grown(fill), edit rng, patience)
 }
@@ -122,6 +180,20 @@ pub fn Roster.breed_litter(
   mutation: Percent = 5,
   patience: Tries = 1000,
 ) -> List<Emblem> fails DifferentTemplates {
+  claim fails == (mother.template != @template or father.template != @template)
+  claim if succeeds {
+    result.size <= count and @has_gained(result, old self)
+  } else {
+    self == old self
+  }
+
+  claim if succeeds {
+    every child in result { is_child(child.body, mother.body, father.body, mutation) }
+  }
+
+  // Mutation is never raised to fill a litter.
+  claim before bodies.breed(_, _, _, chance, _) { chance == mutation }
+
   if mother.template != @template or father.template != @template { fail DifferentTemplates {} }
   var rng = random.stream(seed, breeding_stream)
   @recruit(count, :bred(mother.body, father.body, mutation), edit rng, patience)
@@ -131,6 +203,9 @@ pub fn Roster.breed_litter(
 type Origin = grown(fill: Percent) | bred(mother: Mask, father: Mask, mutation: Percent)
 
 fn Origin.next_try(self, template: Template, edit rng: random.Rng) -> Emblem {
+  proved require @suits(template)
+  claim result.template == template and @could_give(result)
+
   body = match self {
     :grown(fill) => bodies.grow(template.layout.value, fill, edit rng)
     :bred(mother, father, mutation) =>
@@ -148,12 +223,22 @@ fn Roster.recruit(
   edit rng: random.Rng,
   patience: Tries,
 ) -> List<Emblem> {
+  proved require origin.suits(@template)
+  claim result.size <= count and @has_gained(result, old self)
+  claim every newcomer in result { origin.could_give(newcomer) }
+
+  // It comes back short only if its last patience tries all clashed.
+  claim result.size == count or were_last_refused(patience)
+
   var newcomers = List<Emblem>(), misses = 0
 
   // Whether this call has tried the emblem in each slot.
   var was_tried = List.filled(@packed_bodies.size, false)
   while newcomers.size < count and misses < patience {
     decreases (count - newcomers.size, was_tried.count(tried => not tried), patience - misses)
+    invariant @has_gained(newcomers, old self) and was_tried.size == @packed_bodies.size
+    invariant every newcomer in newcomers { origin.could_give(newcomer) }
+    invariant 0 <= misses <= patience and were_last_refused(misses)
 
     candidate = origin.next_try(@template, edit rng)
     match @admit_unless_near(candidate) {
@@ -179,7 +264,29 @@ data Near { slot: Size, distance: Int }
 
 // Adds an emblem to the members, or else returns the nearest one that it clashes with.
 fn Roster.admit_unless_near(edit self, emblem: Emblem) -> Near? {
+  proved require emblem.template == @template
+  spec held = (old self).held()
+  claim (result is none) == is_clear_of(held, emblem, @min_distance)
+  claim if result is some(near) {
+    self == old self
+      and is_first_nearest(held, near.slot, emblem)
+      and near.distance == held[near.slot].body.cells_apart(emblem.body)
+      and clashes(held[near.slot], emblem, @min_distance)
+  } else {
+    @has_gained([emblem], old self)
+  }
+
   body = Packed.of(emblem.body)
+  prove every slot, other in held {
+    @packed_bodies[slot].is_sized_like(body)
+      and @packed_bodies[slot].bits_apart(body) == other.body.cells_apart(emblem.body)
+      and clashes(other, emblem, @min_distance)
+        == (other.body.cells_apart(emblem.body) < max(@min_distance, 1))
+  } by {
+    packed.packing_keeps_distance(@packed_bodies[slot], body, other.body, emblem.body)
+    mask.only_equal_masks_are_0_apart(other.body, emblem.body)
+  }
+
   if nearest_below(max(@min_distance, 1), body, @packed_bodies) is some(near) { return near }
   @members.push(emblem)
   @packed_bodies.push(body)
@@ -188,6 +295,21 @@ fn Roster.admit_unless_near(edit self, emblem: Emblem) -> Near? {
 
 // Finds the first of the others that's nearest to a body, if its distance is below the limit.
 fn nearest_below(limit: Int, body: Packed, others: [Packed]) -> Near? {
+  proved require every other in others { other.is_sized_like(body) }
+  claim (result is none) == every other in others { other.bits_apart(body) >= limit }
+  claim if result is some(near) {
+    near.slot < others.size
+      and near.distance == others[near.slot].bits_apart(body)
+      and near.distance < limit
+      and every slot, other in others {
+        if slot < near.slot {
+          other.bits_apart(body) > near.distance
+        } else {
+          other.bits_apart(body) >= near.distance
+        }
+      }
+  }
+
   var nearest = Near { slot: 0, distance: limit }
   for slot, other in others {
     distance = other.count_differences(body)
@@ -195,4 +317,84 @@ fn nearest_below(limit: Int, body: Packed, others: [Packed]) -> Near? {
   }
 
   if nearest.distance < limit { nearest } else { none }
+}
+
+spec fn clashes(a: Emblem, b: Emblem, min_distance: Int) -> Bool {
+  a == b or a.body.cells_apart(b.body) < min_distance
+}
+
+spec fn is_clear_of(others: [Emblem], emblem: Emblem, min_distance: Int) -> Bool {
+  every other in others { not clashes(other, emblem, min_distance) }
+}
+
+// Whether no member clashes with a reserved emblem, or with an earlier member.
+spec fn are_clear(members: [Emblem], reserved: [Emblem], min_distance: Int) -> Bool {
+  every j, member in members {
+    is_clear_of(reserved, member, min_distance)
+      and every i in 0..j { not clashes(members[i], member, min_distance) }
+  }
+}
+
+spec fn are_of(template: Template, list: [Emblem]) -> Bool {
+  every emblem in list { emblem.template == template }
+}
+
+spec fn is_first_nearest(others: [Emblem], slot: Int, emblem: Emblem) -> Bool {
+  0 <= slot < others.size and every i, other in others {
+    least = others[slot].body.cells_apart(emblem.body)
+    if i < slot {
+      other.body.cells_apart(emblem.body) > least
+    } else {
+      other.body.cells_apart(emblem.body) >= least
+    }
+  }
+}
+
+// The emblem in each slot.
+spec fn Roster.held(self) -> [Emblem] { @reserved + @members }
+
+// Whether these have joined at the end, and nothing else has changed.
+spec fn Roster.has_gained(self, newcomers: [Emblem], earlier: Roster) -> Bool {
+  @has_rules_of(earlier)
+    and @reserved == earlier.reserved
+    and @members == earlier.members + newcomers
+}
+
+// Whether this member has gone, and the others have kept their order.
+spec fn Roster.has_lost(self, member: Emblem, earlier: Roster) -> Bool {
+  @has_rules_of(earlier)
+    and earlier.members.find(member) is some(position)
+    and @members == earlier.members.without(position)
+}
+
+spec fn Roster.has_rules_of(self, other: Roster) -> Bool {
+  @template == other.template and @min_distance == other.min_distance
+}
+
+// A child keeps every cell that both parents share. Without mutation, it has none that neither has.
+spec fn is_child(body: Mask, mother: Mask, father: Mask, mutation: Int) -> Bool {
+  every cell: Cell {
+    (if mother.has(cell) and father.has(cell) { body.has(cell) })
+      and (if mutation == 0 and body.has(cell) { mother.has(cell) or father.has(cell) })
+  }
+}
+
+spec fn Origin.suits(self, template: Template) -> Bool {
+  match self {
+    :grown(_) => true
+    :bred(mother, father, _) => template.layout.allows(mother) and template.layout.allows(father)
+  }
+}
+
+spec fn Origin.could_give(self, emblem: Emblem) -> Bool {
+  match self {
+    :grown(_) => true
+    :bred(mother, father, mutation) => is_child(emblem.body, mother, father, mutation)
+  }
+}
+
+// Whether this call's last n tries were all refused.
+spec fn were_last_refused(n: Int) -> Bool {
+  offers = Roster.admit_unless_near.calls
+  n <= offers.size and every i in offers.size - n..offers.size { offers[i].result is some(some(_)) }
 }
