@@ -57,7 +57,6 @@ pub fn Roster.start(
   reserved: [Emblem] = [],
   members: [Emblem] = [],
 ) -> Roster fails StartError {
-  // Any roster's own lists pass this test.
   claim succeeds
     == (are_of(template, reserved)
       and are_of(template, members)
@@ -88,6 +87,15 @@ pub fn Roster.start(
   }
 
   roster
+}
+
+pub proof fn starting_again_gives_the_same_roster(roster: Roster) {
+  claim Roster.start(
+    roster.template, roster.min_distance, roster.reserved, roster.members,
+  ) returns again
+    and again.has_rules_of(roster)
+    and again.reserved == roster.reserved
+    and again.members == roster.members
 }
 
 // Adds an emblem to the end of the members, unless it clashes.
@@ -163,6 +171,7 @@ pub fn Roster.grow(
   patience: Tries = 1000,
 ) -> List<Emblem> {
   claim result.size <= count and @has_gained(result, old self)
+  claim @has_wasted_no_try() and (result.size == count or were_last_refused(patience))
   claim before bodies.grow(_, chance, _) { chance == fill }
 
   var rng = random.stream(seed, growing_stream)
@@ -189,6 +198,10 @@ pub fn Roster.breed_litter(
 
   claim if succeeds {
     every child in result { is_child(child.body, mother.body, father.body, mutation) }
+  }
+
+  claim if succeeds {
+    @has_wasted_no_try() and (result.size == count or were_last_refused(patience))
   }
 
   // Mutation is never raised to fill a litter.
@@ -227,7 +240,8 @@ fn Roster.recruit(
   claim result.size <= count and @has_gained(result, old self)
   claim every newcomer in result { origin.could_give(newcomer) }
 
-  // It comes back short only if its last patience tries all clashed.
+  // It keeps each try that doesn't clash, and comes back short only if its last patience tries did.
+  claim @has_wasted_no_try()
   claim result.size == count or were_last_refused(patience)
 
   var newcomers = List<Emblem>(), misses = 0
@@ -238,6 +252,7 @@ fn Roster.recruit(
     decreases (count - newcomers.size, was_tried.count(tried => not tried), patience - misses)
     invariant @has_gained(newcomers, old self) and was_tried.size == @packed_bodies.size
     invariant every newcomer in newcomers { origin.could_give(newcomer) }
+    invariant @has_wasted_no_try()
     invariant 0 <= misses <= patience and were_last_refused(misses)
 
     candidate = origin.next_try(@template, edit rng)
@@ -390,6 +405,13 @@ spec fn Origin.could_give(self, emblem: Emblem) -> Bool {
   match self {
     :grown(_) => true
     :bred(mother, father, mutation) => is_child(emblem.body, mother, father, mutation)
+  }
+}
+
+// Whether each of this call's tries is now held, or is too close to an emblem that is.
+spec fn Roster.has_wasted_no_try(self) -> Bool {
+  every call in Origin.next_try.calls {
+    call.result is some(tried) and not is_clear_of(@held(), tried, @min_distance)
   }
 }
 
