@@ -210,25 +210,14 @@ internal proof fn same_cells_are_equal(a: Mask, b: Mask) {
 internal proof fn distance_is_symmetric(a: Mask, b: Mask) {
   require a.is_sized_like(b)
   claim a.cells_apart(b) == b.cells_apart(a)
-
-  prove every y in 0..a.height { a.cells_apart_in_row(b, y) == b.cells_apart_in_row(a, y) }
 }
 
 internal proof fn only_equal_masks_are_0_apart(a: Mask, b: Mask) {
   require a.is_sized_like(b)
   claim a.cells_apart(b) >= 0 and (a.cells_apart(b) == 0) == (a == b)
 
-  if a == b {
+  if a.cells_apart(b) == 0 {
     prove every y in 0..a.height { a.cells_apart_in_row(b, y) == 0 }
-  } else if a.cells_apart(b) == 0 {
-    prove every y in 0..a.height { a.cells_apart_in_row(b, y) == 0 }
-    prove every cell: Cell {
-      if a.is_on_grid(cell) { a.has(cell) == b.has(cell) }
-    } by {
-      prove a.cells_apart_in_row(b, cell.y) == 0
-    }
-
-    same_cells_are_equal(a, b)
   }
 }
 

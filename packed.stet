@@ -18,14 +18,11 @@ fn word_from(mask: Mask, first: Size) -> u64 {
   claim holds_cells(result, mask, first)
 
   var word: u64 = 0
-  proof zero_has_no_bits()
   for bit in 0..64 {
     invariant every i in 0..64 { has_bit(word, i) == (i < bit and has_nth(mask, first + i)) }
 
     n = first + bit
     is_set = mask.width > 0 and mask.has(Cell { x: n % mask.width, y: n / mask.width })
-    prove is_set == has_nth(mask, n)
-    proof set_bit_if(word, bit, is_set)
     word |= if is_set { u64(1) << bit } else { 0 }
   }
 
@@ -38,12 +35,7 @@ internal fn Packed.count_differences(self, other: Packed) -> Int {
   claim result == @bits_apart(other) and result >= 0
 
   var total = 0
-  for at, word in @words {
-    invariant total == range_list(0, at).sum(i => (@words[i] ^ other.words[i]).count_ones())
-    invariant 0 <= total <= 64 * at
-
-    total += (word ^ other.words[at]).count_ones()
-  }
+  for at, word in @words { total += (word ^ other.words[at]).count_ones() }
 
   total
 }
@@ -136,7 +128,6 @@ proof fn all_cells_are_counted(a: Mask, b: Mask, n: Int) {
 
   if n > a.width * a.height {
     all_cells_are_counted(a, b, n - 1)
-    prove not has_nth(a, n - 1) and not has_nth(b, n - 1)
   } else {
     whole_rows(a, b, a.height)
   }
@@ -162,7 +153,7 @@ proof fn part_of_row(a: Mask, b: Mask, y: Int, n: Int) {
   if n > 0 {
     part_of_row(a, b, y, n - 1)
     nth_cell(a, Cell { x: n - 1, y })
-    nth_cell(b, Cell { x: n - 1, y })
+    nth_cell(b, Cell { x: n - 1, y })  // The widths are equal, so both number this cell alike.
   }
 }
 

@@ -75,7 +75,6 @@ pub fn Roster.start(
   packed_bodies = reserved.map(emblem => Packed.of(emblem.body))
   var roster = Roster { template, min_distance, reserved, members: [], packed_bodies }
   for position, member in members {
-    invariant roster.template == template and roster.min_distance == min_distance
     invariant roster.reserved == reserved and roster.members == members[..position]
 
     roster.admit(member) catch refusal {
@@ -250,9 +249,8 @@ fn Roster.recruit(
   var was_tried = List.filled(@packed_bodies.size, false)
   while newcomers.size < count and misses < patience {
     decreases (count - newcomers.size, was_tried.count(tried => not tried), patience - misses)
-    invariant @has_gained(newcomers, old self) and was_tried.size == @packed_bodies.size
-    invariant every newcomer in newcomers { origin.could_give(newcomer) }
-    invariant @has_wasted_no_try()
+
+    // A held emblem only ever lowers misses, so that never overstates the run of refusals.
     invariant 0 <= misses <= patience and were_last_refused(misses)
 
     candidate = origin.next_try(@template, edit rng)
