@@ -245,10 +245,13 @@ fn Roster.recruit(
 
   var newcomers = List<Emblem>(), misses = 0
 
-  // Whether this call has tried the emblem in each slot.
-  var was_tried = List.filled(@packed_bodies.size, false)
+  // The slots of the emblems that were here before this call, and that it hasn't tried yet.
+  var untried = Set<Int>()
+  untried.reserve(@packed_bodies.size)
+  for slot in 0..@packed_bodies.size { untried.add(slot) }
+
   while newcomers.size < count and misses < patience {
-    decreases (count - newcomers.size, was_tried.count(tried => not tried), patience - misses)
+    decreases (count - newcomers.size, untried.size, patience - misses)
 
     // A held emblem only ever lowers misses, so that never overstates the run of refusals.
     invariant 0 <= misses <= patience and were_last_refused(misses)
@@ -257,16 +260,15 @@ fn Roster.recruit(
     match @admit_unless_near(candidate) {
       none => {
         newcomers.push(candidate)
-        was_tried.push(true)
         misses = 0
       }
       // An emblem that's already here may have joined in an earlier call with this seed. The misses
       // started again then, so they do now, or this call would give up before it got as far.
-      some(Near { slot, distance: 0 }) if not was_tried[slot] => {
-        was_tried[slot] = true
+      some(near) => if near.distance == 0 and untried.swap_remove(near.slot) {
         misses = 0
+      } else {
+        misses += 1
       }
-      some(_) => misses += 1
     }
   }
 

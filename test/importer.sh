@@ -18,7 +18,7 @@ cat >src/main.stet <<'END'
 must only panic explicitly
 must terminate
 
-import pixel/emblems { Template }
+import pixel/emblems { Roster, Template }
 
 fn main() {
   n = Env.args().size
@@ -29,6 +29,11 @@ fn main() {
   for member in template.grow_set(count: 8, min_distance: 1, seed: 1, fill: fill) {
     Console.print("{member.distance(child)}")
   }
+
+  var roster = Roster.start(template, min_distance: 1)
+  roster.admit(child)
+  Console.print("{roster.retire(child)} {roster.grow(count: 1, seed: 1, fill: fill).size}")
+  Console.print("{roster.breed_litter(child, child, count: 2, seed: 1).size}")
 }
 END
 stet prove --thorough
