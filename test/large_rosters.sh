@@ -4,5 +4,5 @@ set -eu
 
 work=$(mktemp -d)
 trap 'rm -rf "$work"' EXIT
-stet build test/large_rosters/main.stet -o "$work/large_rosters"
+stet build bench/main.stet -o "$work/large_rosters"
 "$work/large_rosters"
