@@ -36,7 +36,6 @@
 - A child is the same whichever parent is first. Shared cells are never lost, so a line that's bred only within itself slowly fills out by mutation.
 - Two templates are the same if they have the same marks and list the same symmetries, in any order.
 - An error's message counts rows, columns and positions in a list from 1, and its data counts from 0.
-- A refusal names the nearest emblem that clashes. On a tie, reserved comes before member, and then the earlier one.
+- A clash's message names the nearest emblem by its list and position, and then shows its picture.
 - A start checks the templates of all the reserved emblems first, and then admits the members in order.
 - Removing or retiring an emblem of another template is refused for that reason, and not for being no member.
-- A roster that holds nothing grows exactly the set for the same numbers. A litter's first try is the child of its seed, and the parents' order doesn't matter.

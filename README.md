@@ -66,6 +66,62 @@ The roles are `background`, `outline`, `main`, `main_light`, `main_shadow`, `acc
 
 Growing and painting a 16 by 16 emblem takes about 20 µs. A set compares every pair, so 1,000 members take about 30 ms, and 10,000 take 2 s.
 
+## Rosters
+A set is grown once. A `Roster` is a collection that changes, and stays easy to tell apart. It has `members`, in the order they joined, and `reserved` emblems, such as old avatars, which members keep clear of. Its `template` and `min_distance` are fixed. You can read those four fields, and only its calls change the lists.
+
+Two emblems *clash* if they're equal, or differ in fewer than `min_distance` body cells. Reserved emblems may clash with each other.
+
+Begin with `var roster = Roster.start(template, min_distance: 10)`. This gives a new user an avatar, and saves and loads the roster:
+
+```stet
+import json { Json }
+import pixel/emblems { Cell, Emblem, Roster, Template }
+
+// Returns none if no room was found. Each user has their own seed, which keeps this quick.
+fn new_avatar(edit roster: Roster, user_id: Int) -> Emblem? {
+  roster.grow(count: 1, seed: user_id).first()
+}
+
+type SavedBody = List<(Int, Int)>
+data SavedRoster is Json { min_distance: Size, reserved: List<SavedBody>, members: List<SavedBody> }
+
+fn save(roster: Roster) -> Text {
+  json.encode(SavedRoster {
+    min_distance: roster.min_distance,
+    reserved: roster.reserved.map(save_body),
+    members: roster.members.map(save_body),
+  })
+}
+
+fn load(template: Template, text: Str) -> Roster {
+  saved = json.decode<SavedRoster>(text)
+  reserved = saved.reserved.map(body => load_body(template, body))
+  members = saved.members.map(body => load_body(template, body))
+  Roster.start(template, saved.min_distance, reserved, members)
+}
+
+fn save_body(emblem: Emblem) -> SavedBody { emblem.body_cells().map(cell => (cell.x, cell.y)) }
+
+fn load_body(template: Template, body: SavedBody) -> Emblem {
+  template.restore(body.map(((x, y)) => Cell { x, y }))
+}
+```
+**Store each user's `body_cells`, and not their seed or position.** What a seed gives depends on what the roster held at the time, and positions move when a member leaves.
+
+| Call | What it does |
+|-|-|
+| `Roster.start(template, min_distance, reserved = [], members = [])` | Admits the members in order. It fails with a `StartError`, which has the position of the first emblem that's refused, and why. |
+| `roster.admit(emblem)` | Adds a member at the end, or fails with a `Clash`. That has the `nearest` emblem, their `distance`, whether it `is_reserved`, and its `position` in its list. On a tie, reserved comes before member, and then the earlier one. |
+| `roster.remove(emblem)`, `roster.retire(emblem)` | Frees a member's place, or moves it to the end of `reserved`. Each returns false, and changes nothing, if it wasn't a member. |
+| `roster.grow(count, seed, fill = 50, patience = 1000)` | Grows new members, and returns them. From a roster that holds nothing, they're what `grow_set` gives. |
+| `roster.breed_litter(mother, father, count, seed, mutation = 5, patience = 1000)` | Breeds new members, and returns them. The parents needn't be in the roster. The first try is what `breed` gives. |
+
+An emblem of another template makes a call fail with `DifferentTemplates`, or `start` with a `StartError`. A refused call changes nothing. Positions count from 0 in an error's data, and from 1 in its message.
+
+**Check the size of what `grow` and `breed_litter` return:** they come back short after `patience` misses in a row. Asking again with the same seed carries on, so 5 and then 3 more gives the same as 8 at once, even across a save and a load. To do that, a call repeats the seed's earlier tries, and starts its count of misses again the first time it meets each emblem that the roster holds.
+
+With 10,000 members of 16 by 16, admitting one takes about 0.03 ms, and so does each try. Growing one from a fresh seed usually takes 0.1 ms, but about 1 ms in a roster so crowded that most tries miss, and 1,000 misses take over 30 ms. Starting that roster takes 0.15 s, and asking again for the seed that grew all of it takes 0.4 s, or several seconds if it's crowded.
+
 ## What's proved
 - Given numbers in their ranges, no call panics, and every call ends, as long as memory lasts. That's no limit on time: a large `count` or `patience` can still take very long.
 - `parse` accepts a drawing exactly when some body obeys it, and it's a rectangle of known letters, and a square if a symmetry needs one.
@@ -76,6 +132,10 @@ Growing and painting a 16 by 16 emblem takes about 20 µs. A set compares every 
 - A child keeps every body cell that both parents share. With no mutation, it has no cell that neither has. `breed` and `distance` fail only if the templates differ.
 - `restore` gives back any emblem of its template from that emblem's cells, in any order and with any repeats. It refuses every other list.
 - In `roles`, each body cell has a role of its letter's color, the outline covers exactly the other cells that share a side with the body, and no other cell has a role that `is_body`.
+- No member of a roster ever clashes with another member or with a reserved emblem, and all of them have its template.
+- `admit` accepts exactly the emblems of the template that clash with nothing held, and `start` exactly the lists that keep the rule above. `admit`'s `Clash` has the nearest emblem, with ties settled as above. Starting from a roster's own four fields always succeeds, and gives the same four.
+- A roster's calls add only at the end of a list, take out only the member that's named, and keep the others in order. `remove` and `retire` say truly whether it was a member. Every call refuses an emblem of another template, and a refused call changes nothing.
+- A roster's `grow` and `breed_litter` return just the members that they added, and at most `count`. They use the given `fill` or `mutation` for every try, leave out no try that would still fit, and come back short only if their last `patience` tries all clashed. Every child in a litter obeys the rules for a body and for a child.
 
 Two things limit those proofs:
 - They rely on the claims of Stet's own libraries, which split the drawing into lines and supply the random numbers.
@@ -85,6 +145,9 @@ Two things limit those proofs:
 - A seed gives the same emblem, child or set from one version to the next. tests/seeds.tests pins examples for each symmetry, with and without solid cells.
 - `fill` and `mutation` give about the chances that they name, different seeds vary, any body of a small template can be grown, and a child takes after both parents.
 - A set starts with its seed's own emblem, and asking for more keeps its earlier members.
+- A roster that holds nothing grows what `grow_set` does. A litter starts with what `breed` gives, and is the same whichever parent is first. Tries join in the order they're made.
+- Asking a roster again carries on, and one that's saved and loaded behaves the same. test/large_rosters.sh tries that with 3,000 members, and times a roster of 10,000.
+- What a `StartError` names, and the words of a roster's refusals.
 - With no solid cell, the area that's chosen is the largest. Specks are dropped and not bridged to, and a bridge goes the long way if that adds fewer cells.
 - The reason that an error gives, and the row or cell that it names, are true of the input.
 - The order of `body_cells`, shading and the printed text.

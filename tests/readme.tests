@@ -1,0 +1,45 @@
+// Runs a copy of the README's example of a roster.
+
+import emblems { Cell, Emblem, Roster, Template }
+import json { Json }
+
+// Returns none if no room was found. Each user has their own seed, which keeps this quick.
+fn new_avatar(edit roster: Roster, user_id: Int) -> Emblem? {
+  roster.grow(count: 1, seed: user_id).first()
+}
+
+type SavedBody = List<(Int, Int)>
+data SavedRoster is Json { min_distance: Size, reserved: List<SavedBody>, members: List<SavedBody> }
+
+fn save(roster: Roster) -> Text {
+  json.encode(SavedRoster {
+    min_distance: roster.min_distance,
+    reserved: roster.reserved.map(save_body),
+    members: roster.members.map(save_body),
+  })
+}
+
+fn load(template: Template, text: Str) -> Roster {
+  saved = json.decode<SavedRoster>(text)
+  reserved = saved.reserved.map(body => load_body(template, body))
+  members = saved.members.map(body => load_body(template, body))
+  Roster.start(template, saved.min_distance, reserved, members)
+}
+
+fn save_body(emblem: Emblem) -> SavedBody { emblem.body_cells().map(cell => (cell.x, cell.y)) }
+
+fn load_body(template: Template, body: SavedBody) -> Emblem {
+  template.restore(body.map(((x, y)) => Cell { x, y }))
+}
+
+test "users get avatars until there's no room, across a save and a load" {
+  template = Template.parse("?#?")
+  var roster = Roster.start(template, min_distance: 1)
+  for user_id in 1..=3 { expect new_avatar(edit roster, user_id) is not none }
+  expect roster.retire(roster.members[1])
+
+  var loaded = load(template, save(roster))
+  expect loaded == roster
+  expect new_avatar(edit loaded, 4) is some(avatar) and loaded.members == roster.members + [avatar]
+  expect new_avatar(edit loaded, 5) is none
+}
