@@ -4,6 +4,10 @@ import emblems { Emblem, Roster, Template }
 
 data Unmet { expectation: Text }
 
+Unmet is Shown {
+  fn text(self) -> Text { "expected that {@expectation}" }
+}
+
 fn confirm(is_met: Bool, expectation: Str) {
   if not is_met { fail Unmet { expectation } }
   Console.print(expectation)
