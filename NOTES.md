@@ -1,7 +1,7 @@
 # Notes
 
 ## Open questions about the spec
-- Does a try that a roster already holds use up patience? Taken as no, the first time that a call meets it: the count of misses starts again, as it did when that emblem joined. A saved roster is just its two lists, so nothing else would let a seed carry on past 1,000 members. Reserved emblems are treated the same, so retiring members doesn't stall their seed. A call may therefore try for longer than `patience` says, but never for less.
+- At a mutation of 0, may a child be topped up with a cell that neither parent has? Taken as no. README.md already promises that such a child has no cell that neither has, and the ticket doesn't take that back. So it stays below its smallest size once no parent's cell is beside it: with `#????`, the child of `#` and `##` stops at two cells. Any mutation above 0 lets it reach the size.
 
 ## Rules that must always hold
 1. Every body is one connected piece, and is never blank.
@@ -18,10 +18,17 @@
 12. A roster never takes an emblem of another template, and a refused call changes nothing.
 13. Starting from a roster's own two lists always succeeds, and gives one that behaves the same.
 14. Asking a roster again carries on: 5 and then 3 more gives the same as 8 at once, however large it is, and even if I saved and loaded it in between.
+15. A body is never smaller than I asked while there's a cell left that it may take.
+16. With no smallest size, every seed gives the same emblem, child, set, newcomers and litter as before there was one.
 
 ## Other rules
 - Cells are connected only if they share a side. Meeting at a corner doesn't count.
-- A whole body may be as small as a speck, even one cell.
+- Unless a smallest size is given, a whole body may be as small as a speck, even one cell.
+- A body that's large enough isn't changed by a smallest size. One that's too small keeps all its cells, and takes cells beside it that its seed picks, until it's large enough or has none left that it may take.
+- A cell is added together with those that the symmetries pair it with, so a topped-up body may pass its smallest size by up to seven cells.
+- At each step of a child's top-up, a parent's cell that's beside the body comes first. One that isn't beside it yet has no priority, and isn't bridged to.
+- In a set, a roster or a litter, each try is topped up before it's compared with the others. Topping up one try doesn't change the later ones.
+- A smallest size belongs to its one call. Templates and rosters don't remember it, and smaller emblems can still be restored, admitted and bred from.
 - Only body cells count when emblems differ, and not the outline or the shading.
 - A set may come back short when a full one exists. The caller says how long to keep trying.
 - The marks are about the body, so the outline may lie on a cell that's marked empty.
@@ -33,6 +40,7 @@
 - Cells are added to join solid or shared cells, even at a fill of 0. Each takes a cheapest route to the first of them in reading order, so together the bridges may add several times the fewest cells that would do.
 - Only a seed's low 64 bits count.
 - Asking for a larger set, or giving it more patience, keeps the earlier members in order.
+- A try that a roster already holds, as a member or reserved, uses up no patience the first time that a call meets it: the count of misses starts again. A call may therefore try for longer than `patience` says, but never for less.
 - A child is the same whichever parent is first. Shared cells are never lost, so a line that's bred only within itself slowly fills out by mutation.
 - Two templates are the same if they have the same marks and list the same symmetries, in any order.
 - An error's message counts rows, columns and positions in a list from 1, and its data counts from 0.
