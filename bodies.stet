@@ -7,10 +7,11 @@ import ./layout { Layout }
 import ./mask { Cell, Mask }
 import ./pieces { is_never_blank, largest_first }
 import ./symmetry { add_with_twins }
+import ./topping { top_up }
 
 pub type Percent = Int where 0 <= it <= 100
 
-internal fn grow(layout: Layout, fill: Percent, edit rng: Rng) -> Mask {
+internal fn grow(layout: Layout, fill: Percent, min_size: Size, edit rng: Rng) -> Mask {
   claim layout.allows(result)
 
   var wanted = copy layout.solid
@@ -28,7 +29,9 @@ internal fn grow(layout: Layout, fill: Percent, edit rng: Rng) -> Mask {
     add_with_twins(edit wanted, heart, layout.symmetries)
   }
 
-  join(required, wanted, layout.fullest, layout.symmetries)
+  var body = join(required, wanted, layout.fullest, layout.symmetries)
+  top_up(edit body, min_size, layout.fullest, layout.fullest, layout.symmetries, rng)
+  body
 }
 
 internal fn breed(

@@ -106,12 +106,13 @@ pub fn Template.parse(drawing: Str, symmetries: [Symmetry] = []) -> Template fai
 }
 
 // Grows the emblem for a seed. fill is the chance that an optional cell is tried. Cells are then
-// added where solid ones need joining, and specks are removed.
-pub fn Template.grow(self, seed: i128, fill: Percent = 50) -> Emblem {
+// added where solid ones need joining, and specks are removed. A body of fewer than min_size cells
+// is topped up with cells beside it, as far as the template allows.
+pub fn Template.grow(self, seed: i128, fill: Percent = 50, min_size: Size = 0) -> Emblem {
   claim result.template == self
 
   var rng = random.stream(seed, growing_stream)
-  Emblem { body: bodies.grow(@layout.value, fill, edit rng), template: self }
+  Emblem { body: bodies.grow(@layout.value, fill, min_size, edit rng), template: self }
 }
 
 // Breeds a child of two emblems. A cell that just one parent has is tried half of the time, and
@@ -143,7 +144,8 @@ pub fn Emblem.breed(self, other: Emblem, seed: i128, mutation: Percent = 5) -> E
 
 // Grows up to count distinct emblems, any two of which differ in at least min_distance body cells.
 // The set comes back short once patience tries in a row have been too close to a member, though a
-// larger one may exist. Asking for more only adds to the end of a set.
+// larger one may exist. Asking for more only adds to the end of a set. Each try is topped up to
+// min_size before it's compared.
 pub fn Template.grow_set(
   self,
   count: Size,
@@ -151,6 +153,7 @@ pub fn Template.grow_set(
   seed: i128,
   fill: Percent = 50,
   patience: Tries = 1000,
+  min_size: Size = 0,
 ) -> List<Emblem> {
   claim min(count, 1) <= result.size <= count
   claim every member in result { member.template == self }
@@ -162,8 +165,8 @@ pub fn Template.grow_set(
     }
   }
 
-  // Every try is grown with the requested fill, and each one that's far enough away is kept.
-  claim before bodies.grow(_, chance, _) { chance == fill }
+  // Every try is grown with the requested numbers, and each one that's far enough away is kept.
+  claim before bodies.grow(_, chance, size, _) { chance == fill and size == min_size }
   claim result.map(member => member.body) == sifted(tries(), max(min_distance, 1))
 
   // A set is short only if its last patience tries all missed, and no try is made after those.
@@ -179,7 +182,7 @@ pub fn Template.grow_set(
     invariant misses == misses_at_end(tries(), least) and misses <= patience
 
     spec earlier = tries()
-    body = bodies.grow(@layout.value, fill, edit rng)
+    body = bodies.grow(@layout.value, fill, min_size, edit rng)
     prove tries() == earlier + [body]
     proof one_more_try(earlier, body, least)
     prove is_far_from(sifted(earlier, least), body, least)

@@ -78,6 +78,71 @@ test "every body is one piece that obeys the drawing and its symmetries" {
   }
 }
 
+// Every body that topping up could give by the ticket's words, whatever the seed decides. It may
+// take the open cells, and those that are favored come first.
+fn Drawing.every_top_up(
+  self,
+  start: Mask,
+  min_size: Size,
+  open: [Cell],
+  favored: [Cell] = [],
+) -> List<Mask> {
+  var unfinished: List<Mask> = [start], finished = List<Mask>(), seen = Set<List<Cell>>()
+  while unfinished.pop() is some(body) {
+    cells = body.cells()
+    if seen.has(cells) { continue }
+    seen.add(cells)
+
+    var options = open.filter(cell => not cells.has(cell) and is_beside(cell, cells))
+    if options.any(cell => favored.has(cell)) { options.retain(cell => favored.has(cell)) }
+    if cells.size >= min_size or options.is_empty() {
+      finished.push(body)
+      continue
+    }
+
+    for next in options {
+      larger = Mask.of(body.width, body.height, cell => cell == next or body.has(cell))
+      unfinished.push(symmetry.with_twins(larger, @symmetries))
+    }
+  }
+
+  finished
+}
+
+test "a small emblem is topped up in a way that a plain model allows" {
+  (fill, min_size) = (each(0, 40), each(1, 3, 6, 20))
+  var rng = random.new(6)
+  for seed in 0..150 {
+    drawing = random_drawing(3, edit rng)
+    template = drawing.parse() catch _ { continue }
+    open = template.grow(1, fill: 100).body_cells()
+    outcomes = drawing.every_top_up(template.grow(seed, fill).body, min_size, open)
+    expect outcomes.has(template.grow(seed, fill, min_size).body)
+  }
+}
+
+test "every way to top up a body is taken by some seed" {
+  drawing = Drawing {
+    rows: ["???", "?#?", "???"],
+    symmetries: Symmetry.all.first_items(each(0, 1)),
+  }
+
+  template = drawing.parse()
+  grown = Set.of(List.filled_by(1000, seed => template.grow(seed, 0, min_size: 4).body_cells()))
+  outcomes = drawing.every_top_up(mask_of(".../.#./..."), 4, mask_of("###/###/###").cells())
+  expect grown == Set.of(outcomes.map(body => body.cells()))
+}
+
+test "a topped-up emblem obeys the drawing, and is small only if the template is" {
+  (fill, min_size) = (each(0, 40), each(4, 20, 100))
+  for seed, drawing in sample_drawings(200) {
+    template = drawing.parse()
+    emblem = template.grow(seed, fill, min_size)
+    expect drawing.allows(emblem.body) and emblem.body.has_all(template.grow(seed, fill).body)
+    expect emblem.body_cells().size >= min_size or emblem == template.grow(1, fill: 100)
+  }
+}
+
 test "a template is refused only if no body obeys it" {
   var rng = random.new(2)
   for _ in 0..400 {
@@ -262,10 +327,11 @@ fn model_set(
   seed: Int,
   fill: Percent,
   patience: Tries,
+  min_size: Size,
 ) -> List<Emblem> {
   var rng = random.new(seed), members = List<Emblem>(), last_kept = 0
   tries = List.filled_by(count * patience, _ => {
-    Emblem { body: bodies.grow(template.layout.value, fill, edit rng), template }
+    Emblem { body: bodies.grow(template.layout.value, fill, min_size, edit rng), template }
   })
 
   for at, candidate in tries {
@@ -281,11 +347,12 @@ fn model_set(
 }
 
 test "a set keeps each try that's far enough, and gives up only after patience misses in a row" {
-  (min_distance, fill, patience) = (each(0, 3, 4), each(30, 80), each(1, 2, 5))
+  (min_distance, fill, patience, min_size) =
+    (each(0, 3, 4), each(30, 80), each(1, 2, 5), each(0, 8))
   template = Template.parse("????\n####\n????")
   for seed in 0..10 {
-    expect template.grow_set(8, min_distance, seed, fill, patience)
-      == model_set(template, 8, min_distance, seed, fill, patience)
+    expect template.grow_set(8, min_distance, seed, fill, patience, min_size)
+      == model_set(template, 8, min_distance, seed, fill, patience, min_size)
   }
 }
 

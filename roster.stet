@@ -161,20 +161,21 @@ pub fn Roster.retire(edit self, take emblem: Emblem) -> Bool fails DifferentTemp
 
 // Grows up to count new members, and returns them. It comes back short once patience tries in a row
 // have clashed. Asking again with the same seed carries on, but first repeats the earlier tries, so
-// a fresh seed is quicker.
+// a fresh seed is quicker. Each try is topped up to min_size before it's compared.
 pub fn Roster.grow(
   edit self,
   count: Size,
   seed: i128,
   fill: Percent = 50,
   patience: Tries = 1000,
+  min_size: Size = 0,
 ) -> List<Emblem> {
   claim result.size <= count and @has_gained(result, old self)
   claim @has_wasted_no_try() and (result.size == count or were_last_refused(patience))
-  claim before bodies.grow(_, chance, _) { chance == fill }
+  claim before bodies.grow(_, chance, size, _) { chance == fill and size == min_size }
 
   var rng = random.stream(seed, growing_stream)
-  @recruit(count, :grown(fill), edit rng, patience)
+  @recruit(count, :grown(fill, min_size), edit rng, patience)
 }
 
 // Breeds up to count children, which join the members, and returns them. The parents needn't be in
@@ -212,14 +213,16 @@ pub fn Roster.breed_litter(
 }
 
 // Where a call's tries come from.
-type Origin = grown(fill: Percent) | bred(mother: Mask, father: Mask, mutation: Percent)
+type Origin =
+  | grown(fill: Percent, min_size: Size)
+  | bred(mother: Mask, father: Mask, mutation: Percent)
 
 fn Origin.next_try(self, template: Template, edit rng: random.Rng) -> Emblem {
   proved require @suits(template)
   claim result.template == template and @could_give(result)
 
   body = match self {
-    :grown(fill) => bodies.grow(template.layout.value, fill, edit rng)
+    :grown(fill, min_size) => bodies.grow(template.layout.value, fill, min_size, edit rng)
     :bred(mother, father, mutation) =>
       bodies.breed(template.layout.value, mother, father, mutation, edit rng)
   }
@@ -396,14 +399,14 @@ spec fn is_child(body: Mask, mother: Mask, father: Mask, mutation: Int) -> Bool 
 
 spec fn Origin.suits(self, template: Template) -> Bool {
   match self {
-    :grown(_) => true
+    :grown(_, _) => true
     :bred(mother, father, _) => template.layout.allows(mother) and template.layout.allows(father)
   }
 }
 
 spec fn Origin.could_give(self, emblem: Emblem) -> Bool {
   match self {
-    :grown(_) => true
+    :grown(_, _) => true
     :bred(mother, father, mutation) => is_child(emblem.body, mother, father, mutation)
   }
 }

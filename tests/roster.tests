@@ -155,11 +155,11 @@ test "case 7: a second seed's emblems keep clear of the first's" {
 
 test "a roster that holds nothing grows exactly the set for the same numbers" {
   (min_distance, fill, patience) = (each(0, 1, 3), each(10, 80), each(1, 2, 5))
-  template = each(bars(), combs())
+  (template, min_size) = (each(bars(), combs()), each(0, 3, 8))
   for seed in 0..10 {
     var roster = Roster.start(template, min_distance)
-    expect roster.grow(12, seed, fill, patience)
-      == template.grow_set(12, min_distance, seed, fill, patience)
+    expect roster.grow(12, seed, fill, patience, min_size)
+      == template.grow_set(12, min_distance, seed, fill, patience, min_size)
   }
 }
 
@@ -179,16 +179,17 @@ fn reloaded(roster: Roster) -> Roster {
 
 test "growing again carries on, even with little patience and a reload in between" {
   (min_distance, fill, patience, first) = (each(1, 2, 3), each(15, 50), each(1, 2, 4), each(1, 5))
+  min_size = each(0, 9)
   for seed in 0..10 {
     var at_once =
       Roster.start(combs(), min_distance, reserved: combs().grow_set(2, 1, seed + 20, fill))
     _ = at_once.grow(3, seed + 10, fill)
 
     var in_parts = copy at_once
-    earlier = in_parts.grow(first, seed, fill, patience)
+    earlier = in_parts.grow(first, seed, fill, patience, min_size)
     in_parts = reloaded(in_parts)
-    later = in_parts.grow(8 - first, seed, fill, patience)
-    expect earlier + later == at_once.grow(8, seed, fill, patience)
+    later = in_parts.grow(8 - first, seed, fill, patience, min_size)
+    expect earlier + later == at_once.grow(8, seed, fill, patience, min_size)
     expect in_parts == at_once
   }
 }
