@@ -39,6 +39,7 @@ internal fn breed(
   mother: Mask,
   father: Mask,
   mutation: Percent,
+  min_size: Size,
   edit rng: Rng,
 ) -> Mask {
   proved require layout.allows(mother) and layout.allows(father)
@@ -73,7 +74,12 @@ internal fn breed(
 
   // One parent has every required cell and is one piece, so a bridge never needs a new cell.
   prove required.is_within(mother) or required.is_within(father)
-  join(required, wanted, inherited.union(wanted), layout.symmetries)
+  var body = join(required, wanted, inherited.union(wanted), layout.symmetries)
+
+  // Without mutation, a child stays small before it takes a cell that neither parent has.
+  limit = if mutation == 0 { inherited } else { layout.fullest }
+  top_up(edit body, min_size, inherited, limit, layout.symmetries, rng)
+  body
 }
 
 // Picks a cell to build a body around, when no cell is required. It comes from the largest piece

@@ -116,9 +116,16 @@ pub fn Template.grow(self, seed: i128, fill: Percent = 50, min_size: Size = 0) -
 }
 
 // Breeds a child of two emblems. A cell that just one parent has is tried half of the time, and
-// mutation is the chance that a cell which neither has is tried.
-pub fn Emblem.breed(self, other: Emblem, seed: i128, mutation: Percent = 5) -> Emblem
-    fails DifferentTemplates {
+// mutation is the chance that a cell which neither has is tried. A child of fewer than min_size
+// cells is topped up with cells beside it, its parents' first. At a mutation of 0 it takes only
+// theirs, and so may stay smaller.
+pub fn Emblem.breed(
+  self,
+  other: Emblem,
+  seed: i128,
+  mutation: Percent = 5,
+  min_size: Size = 0,
+) -> Emblem fails DifferentTemplates {
   claim fails == (@template != other.template)
   claim if succeeds { result.template == @template }
 
@@ -138,7 +145,7 @@ pub fn Emblem.breed(self, other: Emblem, seed: i128, mutation: Percent = 5) -> E
 
   if @template != other.template { fail DifferentTemplates {} }
   var rng = random.stream(seed, breeding_stream)
-  body = bodies.breed(@template.layout.value, @body, other.body, mutation, edit rng)
+  body = bodies.breed(@template.layout.value, @body, other.body, mutation, min_size, edit rng)
   Emblem { body, template: @template }
 }
 

@@ -238,12 +238,12 @@ test "an emblem is lit from where its caller says" {
 }
 
 test "every generation keeps what its parents share, and obeys the drawing" {
-  mutation = each(0, 10, 100)
+  (mutation, min_size) = (each(0, 10, 100), each(0, 12))
   for seed, drawing in sample_drawings(200) {
     template = drawing.parse()
     var mother = template.grow(seed, fill: 20), father = template.grow(-seed - 1)
     for generation in 0..3 {
-      child = mother.breed(father, seed + generation, mutation)
+      child = mother.breed(father, seed + generation, mutation, min_size)
       cells = child.body_cells()
       expect drawing.allows(child.body)
       expect mother.body_cells().all(cell => cells.has(cell) or not father.body.has(cell))
@@ -253,6 +253,22 @@ test "every generation keeps what its parents share, and obeys the drawing" {
 
       (mother, father) = (father, child)
     }
+  }
+}
+
+test "a small child is topped up in a way that a plain model allows" {
+  (mutation, min_size) = (each(0, 5), each(2, 4, 6, 20))
+  var rng = random.new(7)
+  for seed in 0..150 {
+    drawing = random_drawing(3, edit rng)
+    template = drawing.parse() catch _ { continue }
+    (mother, father) = (template.grow(seed, fill: 20), template.grow(-seed - 1))
+    inherited = mother.body_cells() + father.body_cells()
+    open = if mutation == 0 { inherited } else { template.grow(1, fill: 100).body_cells() }
+    plain = mother.breed(father, seed, mutation)
+    child = mother.breed(father, seed, mutation, min_size)
+    expect drawing.every_top_up(plain.body, min_size, open, inherited).has(child.body)
+    expect child == father.breed(mother, seed, mutation, min_size)
   }
 }
 

@@ -179,7 +179,8 @@ pub fn Roster.grow(
 }
 
 // Breeds up to count children, which join the members, and returns them. The parents needn't be in
-// the roster. It comes back short, and carries on, as grow does.
+// the roster. It comes back short, and carries on, as grow does, and tops up each try as breed
+// does.
 pub fn Roster.breed_litter(
   edit self,
   mother: Emblem,
@@ -188,6 +189,7 @@ pub fn Roster.breed_litter(
   seed: i128,
   mutation: Percent = 5,
   patience: Tries = 1000,
+  min_size: Size = 0,
 ) -> List<Emblem> fails DifferentTemplates {
   claim fails == (mother.template != @template or father.template != @template)
   claim if succeeds {
@@ -205,17 +207,17 @@ pub fn Roster.breed_litter(
   }
 
   // Mutation is never raised to fill a litter.
-  claim before bodies.breed(_, _, _, chance, _) { chance == mutation }
+  claim before bodies.breed(_, _, _, chance, size, _) { chance == mutation and size == min_size }
 
   if mother.template != @template or father.template != @template { fail DifferentTemplates {} }
   var rng = random.stream(seed, breeding_stream)
-  @recruit(count, :bred(mother.body, father.body, mutation), edit rng, patience)
+  @recruit(count, :bred(mother.body, father.body, mutation, min_size), edit rng, patience)
 }
 
 // Where a call's tries come from.
 type Origin =
   | grown(fill: Percent, min_size: Size)
-  | bred(mother: Mask, father: Mask, mutation: Percent)
+  | bred(mother: Mask, father: Mask, mutation: Percent, min_size: Size)
 
 fn Origin.next_try(self, template: Template, edit rng: random.Rng) -> Emblem {
   proved require @suits(template)
@@ -223,8 +225,8 @@ fn Origin.next_try(self, template: Template, edit rng: random.Rng) -> Emblem {
 
   body = match self {
     :grown(fill, min_size) => bodies.grow(template.layout.value, fill, min_size, edit rng)
-    :bred(mother, father, mutation) =>
-      bodies.breed(template.layout.value, mother, father, mutation, edit rng)
+    :bred(mother, father, mutation, min_size) =>
+      bodies.breed(template.layout.value, mother, father, mutation, min_size, edit rng)
   }
 
   Emblem { body, template }
@@ -400,14 +402,14 @@ spec fn is_child(body: Mask, mother: Mask, father: Mask, mutation: Int) -> Bool 
 spec fn Origin.suits(self, template: Template) -> Bool {
   match self {
     :grown(_, _) => true
-    :bred(mother, father, _) => template.layout.allows(mother) and template.layout.allows(father)
+    :bred(mother, father, _, _) => template.layout.allows(mother) and template.layout.allows(father)
   }
 }
 
 spec fn Origin.could_give(self, emblem: Emblem) -> Bool {
   match self {
     :grown(_, _) => true
-    :bred(mother, father, mutation) => is_child(emblem.body, mother, father, mutation)
+    :bred(mother, father, mutation, _) => is_child(emblem.body, mother, father, mutation)
   }
 }
 

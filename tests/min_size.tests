@@ -49,13 +49,29 @@ test "case 3: topped-up bodies vary in shape" {
   expect Set.of(bodies).size >= 30
 }
 
-test "case 6: a set and a roster take a smallest size, and don't remember it" {
+test "case 4: a child takes cells that neither parent has, once theirs run out" {
+  for seed in 1..=100 { expect bar(1).breed(bar(2), seed, min_size: 4) == bar(4) }
+}
+
+test "case 5: a parent's cells come first" {
+  template = Template.parse("???#???")
+  mother = template.restore([Cell { x: 3, y: 0 }])
+  father = template.restore(List.filled_by(4, x => Cell { x, y: 0 }))
+  for seed in 1..=100 {
+    (plain, sized) = (mother.breed(father, seed), mother.breed(father, seed, min_size: 4))
+    expect size_of(sized) == 4 and keeps_all(plain, sized)
+    expect added_cells(plain, sized).all(cell => cell.x < 3)
+  }
+}
+
+test "case 6: a set, a roster and a litter take a smallest size, and don't remember it" {
   expect bars().grow_set(1, min_distance: 1, seed: 1, fill: 0, min_size: 3) == [bar(3)]
 
   var roster = Roster.start(bars(), min_distance: 1)
   expect roster.grow(1, seed: 1, fill: 0, min_size: 3) == [bar(3)]
+  expect roster.breed_litter(bar(1), bar(2), 1, seed: 1, min_size: 5) == [bar(5)]
   roster.admit(bars().restore([Cell { x: 0, y: 0 }]))
-  expect roster == Roster.start(bars(), 1, members: [bar(3), bar(1)])
+  expect roster == Roster.start(bars(), 1, members: [bar(3), bar(5), bar(1)])
 }
 
 test "a set's tries are topped up before they're compared" {
@@ -75,5 +91,47 @@ test "topping up one try of a set doesn't change the later ones" {
   expect 0 < plain.count(member => size_of(member) < 20) < 30
   for i, member in sized {
     expect keeps_all(plain[i], member) and size_of(member) == max(size_of(plain[i]), 20)
+  }
+}
+
+test "without mutation, a child or a litter is topped up only with its parents' cells" (
+  seed: i128,
+) {
+  expect bar(1).breed(bar(2), seed, mutation: 0, min_size: 4) == bar(2)
+  expect bar(1).breed(bar(2), seed, mutation: 1, min_size: 9) == bar(5)
+
+  var roster = Roster.start(bars(), min_distance: 1)
+  expect roster.breed_litter(bar(1), bar(2), 3, seed, mutation: 0, min_size: 4) == [bar(2)]
+}
+
+test "without mutation, a child can't cross a gap between its parents" {
+  template = Template.parse("?????")
+  left = template.restore([Cell { x: 0, y: 0 }, Cell { x: 1, y: 0 }])
+  right = template.restore([Cell { x: 3, y: 0 }, Cell { x: 4, y: 0 }])
+  expect [left, right].has(left.breed(right, each(0..20), mutation: 0, min_size: 4))
+}
+
+test "a litter starts with its seed's topped-up child, and its later tries are as they were" {
+  seed = each(1..10)
+  (mother, father) = (square(9).grow(1, fill: 60), square(9).grow(2, fill: 60))
+  var roster = Roster.start(square(9), 0), other = copy roster
+  plain = roster.breed_litter(mother, father, 20, seed, patience: 1)
+  min_size = plain.map(size_of).sorted()[10]
+  sized = other.breed_litter(mother, father, 20, seed, patience: 1, min_size: min_size)
+  expect sized.size == 20 and sized[0] == mother.breed(father, seed, min_size: min_size)
+  expect 0 < plain.count(child => size_of(child) < min_size) < 20
+  for i, child in sized {
+    expect keeps_all(plain[i], child) and size_of(child) == max(size_of(plain[i]), min_size)
+  }
+}
+
+test "a herd doesn't shrink over the generations" {
+  var herd = square(7).grow_set(30, min_distance: 1, seed: 1, min_size: 13)
+  for generation in 0..10 {
+    herd = List.filled_by(30, i => {
+      herd[i].breed(herd[(i + 1) % 30], seed: 30 * generation + i, min_size: 13)
+    })
+
+    expect herd.all(member => size_of(member) >= 13)
   }
 }

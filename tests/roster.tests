@@ -262,16 +262,18 @@ test "breeding again carries on, even with little patience and a reload in betwe
 
   // With no solid cell, the parents may share nothing.
   template = each(combs(), Template.parse("????\n????\n????"))
+  min_size = each(0, 9)
   for seed in 0..10 {
     var at_once = Roster.start(template, min_distance)
     parents = at_once.grow(2, seed, fill: 35)
     (mother, father) = (parents[0], parents[1])
 
     var in_parts = copy at_once
-    earlier = in_parts.breed_litter(mother, father, first, seed, mutation, patience)
+    earlier = in_parts.breed_litter(mother, father, first, seed, mutation, patience, min_size)
     in_parts = reloaded(in_parts)
-    later = in_parts.breed_litter(father, mother, 8 - first, seed, mutation, patience)
-    expect earlier + later == at_once.breed_litter(mother, father, 8, seed, mutation, patience)
+    later = in_parts.breed_litter(father, mother, 8 - first, seed, mutation, patience, min_size)
+    expect earlier + later
+      == at_once.breed_litter(mother, father, 8, seed, mutation, patience, min_size)
     expect in_parts == at_once
   }
 }
