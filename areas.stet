@@ -2,8 +2,8 @@
 
 import ./mask { Cell, Mask }
 import ./pieces {
-  is_never_blank, is_one_piece, is_piece_of, largest_first, lists, piece_at, piece_is_symmetric,
-  stays_in_piece,
+  is_never_blank, is_one_piece, is_piece_of, largest_first, order_shows_one_piece, piece_at,
+  piece_is_symmetric, stays_in_piece,
 }
 import ./symmetry { Symmetry, has_symmetries, image, is_symmetric }
 
@@ -110,7 +110,7 @@ proof fn one_cell_shows_symmetry(cells: [Cell], mask: Mask, symmetries: [Symmetr
   }
 
   piece = mask.only(cells)
-  prove lists(cells, piece)
+  order_shows_one_piece(cells, piece)
   if every kind in symmetries { cells.has(image(kind, cells[0], mask.width, mask.height)) } {
     piece_is_symmetric(piece, mask, cells[0], symmetries)
   }

@@ -5,7 +5,7 @@ import random { Rng }
 import ./joining { join }
 import ./layout { Layout }
 import ./mask { Cell, Mask }
-import ./pieces { is_never_blank, largest_first }
+import ./pieces { is_never_blank, is_whole, largest_first, only_all_of_a_piece_is_whole }
 import ./symmetry { add_with_twins }
 import ./topping { top_up }
 
@@ -13,6 +13,8 @@ pub type Percent = Int where 0 <= it <= 100
 
 internal fn grow(layout: Layout, fill: Percent, min_size: Size, edit rng: Rng) -> Mask {
   claim layout.allows(result)
+  claim is_topped_up(result, min_size, layout)
+  claim before top_up(_, size, _, _, _, _) { size == min_size }
 
   var wanted = copy layout.solid
   for cell in layout.choices {
@@ -31,6 +33,7 @@ internal fn grow(layout: Layout, fill: Percent, min_size: Size, edit rng: Rng) -
 
   var body = join(required, wanted, layout.fullest, layout.symmetries)
   top_up(edit body, min_size, layout.fullest, layout.fullest, layout.symmetries, rng)
+  proof only_all_of_a_piece_is_whole(body, layout.fullest)
   body
 }
 
@@ -52,6 +55,14 @@ internal fn breed(
     every cell: Cell {
       if result.has(cell) { mother.has(cell) or father.has(cell) }
     }
+  }
+
+  claim is_topped_up_child(result, min_size, layout, mother, father, mutation)
+
+  // The cells that come first in a top-up are just the parents'.
+  claim before top_up(_, size, favored, _, _, _) {
+    size == min_size
+      and every cell: Cell { favored.has(cell) == (mother.has(cell) or father.has(cell)) }
   }
 
   inherited = mother.union(father)
@@ -79,7 +90,26 @@ internal fn breed(
   // Without mutation, a child stays small before it takes a cell that neither parent has.
   limit = if mutation == 0 { inherited } else { layout.fullest }
   top_up(edit body, min_size, inherited, limit, layout.symmetries, rng)
+  proof only_all_of_a_piece_is_whole(body, layout.fullest)
   body
+}
+
+// Whether a body is as large as was asked, or else as large as any body of its layout.
+internal spec fn is_topped_up(body: Mask, min_size: Int, layout: Layout) -> Bool {
+  body.cell_count() >= min_size or layout.fullest.is_within(body)
+}
+
+// Without mutation, a child may be smaller than that, if no cell of a parent is left beside it.
+internal spec fn is_topped_up_child(
+  body: Mask,
+  min_size: Int,
+  layout: Layout,
+  mother: Mask,
+  father: Mask,
+  mutation: Int,
+) -> Bool {
+  is_topped_up(body, min_size, layout)
+    or (mutation == 0 and is_whole(body, mother) and is_whole(body, father))
 }
 
 // Picks a cell to build a body around, when no cell is required. It comes from the largest piece

@@ -9,7 +9,7 @@ must terminate
 
 import random
 
-import ./bodies
+import ./bodies { is_topped_up, is_topped_up_child }
 import ./drawings { has_solid, is_well_formed, letters_of, obeys }
 import ./layout as layouts
 import ./layout { Layout }
@@ -110,6 +110,8 @@ pub fn Template.parse(drawing: Str, symmetries: [Symmetry] = []) -> Template fai
 // is topped up with cells beside it, as far as the template allows.
 pub fn Template.grow(self, seed: i128, fill: Percent = 50, min_size: Size = 0) -> Emblem {
   claim result.template == self
+  claim is_topped_up(result.body, min_size, @layout.value)
+  claim before bodies.grow(_, _, size, _) { size == min_size }
 
   var rng = random.stream(seed, growing_stream)
   Emblem { body: bodies.grow(@layout.value, fill, min_size, edit rng), template: self }
@@ -143,6 +145,12 @@ pub fn Emblem.breed(
     }
   }
 
+  claim if succeeds {
+    is_topped_up_child(result.body, min_size, @template.layout.value, @body, other.body, mutation)
+  }
+
+  claim before bodies.breed(_, _, _, _, size, _) { size == min_size }
+
   if @template != other.template { fail DifferentTemplates {} }
   var rng = random.stream(seed, breeding_stream)
   body = bodies.breed(@template.layout.value, @body, other.body, mutation, min_size, edit rng)
@@ -164,6 +172,7 @@ pub fn Template.grow_set(
 ) -> List<Emblem> {
   claim min(count, 1) <= result.size <= count
   claim every member in result { member.template == self }
+  claim every member in result { is_topped_up(member.body, min_size, @layout.value) }
 
   // Any two members differ in the requested number of cells, and are never the same.
   claim every j in 0..result.size {
@@ -185,6 +194,7 @@ pub fn Template.grow_set(
   while members.size < count and misses < patience {
     decreases (count - members.size, patience - misses)
     invariant every member in members { member.template == self }
+    invariant every member in members { is_topped_up(member.body, min_size, @layout.value) }
     invariant members.map(member => member.body) == sifted(tries(), least)
     invariant misses == misses_at_end(tries(), least) and misses <= patience
 
@@ -266,6 +276,7 @@ pub Emblem is Shown {
 // Lists the body's cells in reading order, by their positions in the template.
 pub fn Emblem.body_cells(self) -> List<Cell> {
   claim every cell: Cell { result.has(cell) == @body.has(cell) }
+  claim result.size == @body.cell_count()
 
   @body.cells()
 }

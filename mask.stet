@@ -60,6 +60,7 @@ internal fn Mask.add(edit self, cell: Cell) {
   require 0 <= cell.x < @width and 0 <= cell.y < @height
   claim @is_sized_like(old self)
   claim @room() == (old self).room() - if (old self).has(cell) { 0 } else { 1 }
+  claim @cell_count() == (old self).cell_count() + if (old self).has(cell) { 0 } else { 1 }
   claim every other: Cell { @has(other) == (other == cell or (old self).has(other)) }
 
   @rows[cell.y][cell.x] = true
@@ -68,10 +69,15 @@ internal fn Mask.add(edit self, cell: Cell) {
 // Lists the cells in reading order.
 internal fn Mask.cells(self) -> List<Cell> {
   claim every cell: Cell { result.has(cell) == @has(cell) }
+  claim result.size == @cell_count()
 
   var cells = List<Cell>()
   for y in 0..@height {
+    invariant cells.size == @rows[..y].sum(row => row.count(is_set => is_set))
+
+    spec above = cells.size
     for x in 0..@width {
+      invariant cells.size == above + @rows[y][..x].count(is_set => is_set)
       invariant every cell: Cell {
         cells.has(cell) == (@has(cell) and (cell.y < y or (cell.y == y and cell.x < x)))
       }
@@ -187,6 +193,15 @@ internal spec fn Mask.is_sized_like(self, other: Mask) -> Bool {
   @width == other.width and @height == other.height
 }
 
+// How many cells are in the mask.
+internal spec fn Mask.cell_count(self) -> Int {
+  opaque
+
+  claim result >= 0
+
+  @rows.sum(row => row.count(is_set => is_set))
+}
+
 // How many more cells could be added, which shows that a search ends.
 internal spec fn Mask.room(self) -> Int {
   opaque
@@ -194,6 +209,12 @@ internal spec fn Mask.room(self) -> Int {
   claim result >= 0
 
   @rows.sum(row => row.count(is_set => not is_set))
+}
+
+internal proof fn cells_fit_on_grid(mask: Mask) {
+  claim mask.cell_count() <= mask.width * mask.height
+
+  sum_bounds(mask.rows, row => row.count(is_set => is_set), 0, mask.width)
 }
 
 internal proof fn same_cells_are_equal(a: Mask, b: Mask) {

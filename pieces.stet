@@ -10,8 +10,11 @@ internal spec fn touches(a: Cell, b: Cell) -> Bool {
 
 // A mask is one piece if its cells can be laid down one by one, each touching an earlier one.
 internal spec fn is_one_piece(mask: Mask) -> Bool {
-  any order: List<Cell> { lists(order, mask) and is_laid_touching(order) }
+  any order: Order { lists(order.cells, mask) and is_laid_touching(order.cells) }
 }
+
+// Unlike a plain List, this has no largest size, so it always has room for one more cell.
+spec data Order { cells: List<Cell> }
 
 internal spec fn lists(order: [Cell], mask: Mask) -> Bool {
   every cell: Cell { mask.has(cell) == order.has(cell) }
@@ -21,6 +24,10 @@ spec fn is_laid_touching(order: [Cell]) -> Bool {
   order.size > 0 and every i in 1..order.size {
     any j in 0..i { touches(order[j], order[i]) }
   }
+}
+
+internal spec fn borders(cell: Cell, mask: Mask) -> Bool {
+  any other: Cell { mask.has(other) and touches(other, cell) }
 }
 
 // No other cell of the mask touches the piece.
@@ -64,7 +71,9 @@ internal fn piece_at(mask: Mask, start: Cell) -> Mask {
 
   var piece = Mask.blank(mask.width, mask.height)
   _order = flood(mask, start, edit piece)
-  prove lists(_order, piece)  // The order of the flood is what shows that it's one piece.
+
+  // The order of the flood is what shows that it's one piece.
+  proof order_shows_one_piece(_order, piece)
   piece
 }
 
@@ -144,8 +153,55 @@ internal proof fn is_never_blank(mask: Mask) {
   require is_one_piece(mask)
   claim any cell: Cell { mask.has(cell) }
 
-  prove every order: List<Cell> {
-    if lists(order, mask) and is_laid_touching(order) { mask.has(order[0]) }
+  prove every order: Order {
+    if lists(order.cells, mask) and is_laid_touching(order.cells) { mask.has(order.cells[0]) }
+  }
+}
+
+// One piece is still one piece when it gains a cell that's beside it.
+internal proof fn stays_one_piece(before: Mask, after: Mask, added: Cell) {
+  require is_one_piece(before) and borders(added, before)
+  require every cell: Cell { after.has(cell) == (cell == added or before.has(cell)) }
+  claim is_one_piece(after)
+
+  prove every order: Order {
+    if lists(order.cells, before) and is_laid_touching(order.cells) { is_one_piece(after) }
+  } by {
+    prove any j in 0..order.cells.size { touches(order.cells[j], added) }
+    one_more_is_laid_touching(order.cells, added)
+    prove lists(order.cells + [added], after)
+    order_shows_one_piece(order.cells + [added], after)
+  }
+}
+
+proof fn one_more_is_laid_touching(order: [Cell], added: Cell) {
+  require is_laid_touching(order) and any j in 0..order.size { touches(order[j], added) }
+  claim is_laid_touching(order + [added])
+
+  longer = order + [added]
+  prove every j in 0..order.size { longer[j] == order[j] }
+}
+
+internal proof fn order_shows_one_piece(cells: [Cell], mask: Mask) {
+  require lists(cells, mask) and is_laid_touching(cells)
+  claim is_one_piece(mask)
+
+  order = Order { cells }
+  prove lists(order.cells, mask) and is_laid_touching(order.cells)
+}
+
+// Cells that touch have images that touch.
+internal proof fn image_borders_too(cell: Cell, mask: Mask, kind: Symmetry) {
+  require mask.is_on_grid(cell) and borders(cell, mask) and is_symmetric(mask, [kind])
+  claim borders(image(kind, cell, mask.width, mask.height), mask)
+
+  prove every other: Cell {
+    if mask.has(other) and touches(other, cell) {
+      touches(
+        image(kind, other, mask.width, mask.height),
+        image(kind, cell, mask.width, mask.height),
+      )
+    }
   }
 }
 
@@ -155,13 +211,23 @@ internal proof fn stays_in_piece(part: Mask, piece: Mask, mask: Mask) {
   require part.overlaps(piece)
   claim part.is_within(piece)
 
-  prove every order: List<Cell> {
-    if lists(order, part) and is_laid_touching(order) { part.is_within(piece) }
+  prove every order: Order {
+    if lists(order.cells, part) and is_laid_touching(order.cells) { part.is_within(piece) }
   } by {
-    prove every i in 0..order.size { piece.has(order[i]) == piece.has(order[0]) } by {
-      cells_stay_together(piece, mask, order, i)
+    prove every i in 0..order.cells.size {
+      piece.has(order.cells[i]) == piece.has(order.cells[0])
+    } by {
+      cells_stay_together(piece, mask, order.cells, i)
     }
   }
+}
+
+internal proof fn only_all_of_a_piece_is_whole(part: Mask, piece: Mask) {
+  require is_one_piece(part) and is_one_piece(piece) and part.is_within(piece)
+  claim if is_whole(part, piece) { piece.is_within(part) }
+
+  is_never_blank(part)
+  if is_whole(part, piece) { stays_in_piece(piece, part, piece) }
 }
 
 internal proof fn connected_cells_stay_in_piece(cells: Mask, piece: Mask, mask: Mask) {
@@ -196,17 +262,19 @@ internal proof fn piece_is_symmetric(piece: Mask, mask: Mask, root: Cell, symmet
   require every kind in symmetries { piece.has(image(kind, root, mask.width, mask.height)) }
   claim is_symmetric(piece, symmetries)
 
-  prove every order: List<Cell> {
-    if lists(order, piece) and is_laid_touching(order) { is_symmetric(piece, symmetries) }
+  prove every order: Order {
+    if lists(order.cells, piece) and is_laid_touching(order.cells) {
+      is_symmetric(piece, symmetries)
+    }
   } by {
     prove every kind in symmetries {
-      every cell in order { piece.has(image(kind, cell, mask.width, mask.height)) }
+      every cell in order.cells { piece.has(image(kind, cell, mask.width, mask.height)) }
     } by {
-      prove every i in 0..order.size {
-        piece.has(image(kind, order[i], mask.width, mask.height))
-          == piece.has(image(kind, order[0], mask.width, mask.height))
+      prove every i in 0..order.cells.size {
+        piece.has(image(kind, order.cells[i], mask.width, mask.height))
+          == piece.has(image(kind, order.cells[0], mask.width, mask.height))
       } by {
-        images_stay_together(piece, mask, order, kind, i)
+        images_stay_together(piece, mask, order.cells, kind, i)
       }
     }
   }
@@ -236,10 +304,12 @@ internal proof fn no_part_floats_loose(mask: Mask, part: Set<Cell>, inside: Cell
   claim not is_cut_off(part, mask)
 
   if is_cut_off(part, mask) {
-    prove every order: List<Cell> {
-      if lists(order, mask) and is_laid_touching(order) { part.has(inside) == part.has(outside) }
+    prove every order: Order {
+      if lists(order.cells, mask) and is_laid_touching(order.cells) {
+        part.has(inside) == part.has(outside)
+      }
     } by {
-      prove every i in 0..order.size { part.has(order[i]) == part.has(order[0]) }
+      prove every i in 0..order.cells.size { part.has(order.cells[i]) == part.has(order.cells[0]) }
     }
   }
 }

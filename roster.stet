@@ -172,6 +172,10 @@ pub fn Roster.grow(
 ) -> List<Emblem> {
   claim result.size <= count and @has_gained(result, old self)
   claim @has_wasted_no_try() and (result.size == count or were_last_refused(patience))
+  claim every newcomer in result {
+    is_topped_up(newcomer.body, min_size, @template.layout.value)
+  }
+
   claim before bodies.grow(_, chance, size, _) { chance == fill and size == min_size }
 
   var rng = random.stream(seed, growing_stream)
@@ -200,6 +204,14 @@ pub fn Roster.breed_litter(
 
   claim if succeeds {
     every child in result { is_child(child.body, mother.body, father.body, mutation) }
+  }
+
+  claim if succeeds {
+    every child in result {
+      is_topped_up_child(
+        child.body, min_size, @template.layout.value, mother.body, father.body, mutation,
+      )
+    }
   }
 
   claim if succeeds {
@@ -407,9 +419,11 @@ spec fn Origin.suits(self, template: Template) -> Bool {
 }
 
 spec fn Origin.could_give(self, emblem: Emblem) -> Bool {
+  layout = emblem.template.layout.value
   match self {
-    :grown(_, _) => true
-    :bred(mother, father, mutation, _) => is_child(emblem.body, mother, father, mutation)
+    :grown(_, min_size) => is_topped_up(emblem.body, min_size, layout)
+    :bred(mother, father, mutation, min_size) => is_child(emblem.body, mother, father, mutation)
+      and is_topped_up_child(emblem.body, min_size, layout, mother, father, mutation)
   }
 }
 

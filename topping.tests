@@ -1,5 +1,7 @@
 import ./helpers { mask_of }
 
+fn grid_of(drawing: Str) -> (Size, Size) { (mask_of(drawing).width, mask_of(drawing).height) }
+
 fn topped_up(
   drawing: Str,
   min_size: Size,
@@ -8,6 +10,9 @@ fn topped_up(
   seed: Int,
   symmetries: [Symmetry] = [],
 ) -> Mask {
+  // The package's own calls of top_up are proved to meet this.
+  require grid_of(drawing) == grid_of(limit)
+
   var body = mask_of(drawing)
   top_up(edit body, min_size, mask_of(favored), mask_of(limit), symmetries, random.new(seed))
   body

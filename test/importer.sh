@@ -34,6 +34,9 @@ fn main() {
   roster.admit(child)
   Console.print("{roster.retire(child)} {roster.grow(count: 1, seed: 1, fill: fill).size}")
   Console.print("{roster.breed_litter(child, child, count: 2, seed: 1).size}")
+
+  min_size = Size.of(n - 1) else return
+  Console.print("{template.grow(1, min_size: min_size).breed(child, 2, min_size: min_size)}")
 }
 END
 stet prove --thorough
