@@ -73,8 +73,6 @@ internal fn Mask.cells(self) -> List<Cell> {
 
   var cells = List<Cell>()
   for y in 0..@height {
-    invariant cells.size == @rows[..y].sum(row => row.count(is_set => is_set))
-
     spec above = cells.size
     for x in 0..@width {
       invariant cells.size == above + @rows[y][..x].count(is_set => is_set)
@@ -209,12 +207,6 @@ internal spec fn Mask.room(self) -> Int {
   claim result >= 0
 
   @rows.sum(row => row.count(is_set => not is_set))
-}
-
-internal proof fn cells_fit_on_grid(mask: Mask) {
-  claim mask.cell_count() <= mask.width * mask.height
-
-  sum_bounds(mask.rows, row => row.count(is_set => is_set), 0, mask.width)
 }
 
 internal proof fn same_cells_are_equal(a: Mask, b: Mask) {

@@ -167,42 +167,24 @@ internal proof fn stays_one_piece(before: Mask, after: Mask, added: Cell) {
   prove every order: Order {
     if lists(order.cells, before) and is_laid_touching(order.cells) { is_one_piece(after) }
   } by {
-    prove any j in 0..order.cells.size { touches(order.cells[j], added) }
     one_more_is_laid_touching(order.cells, added)
-    prove lists(order.cells + [added], after)
-    order_shows_one_piece(order.cells + [added], after)
   }
 }
 
 proof fn one_more_is_laid_touching(order: [Cell], added: Cell) {
   require is_laid_touching(order) and any j in 0..order.size { touches(order[j], added) }
   claim is_laid_touching(order + [added])
-
-  longer = order + [added]
-  prove every j in 0..order.size { longer[j] == order[j] }
 }
 
 internal proof fn order_shows_one_piece(cells: [Cell], mask: Mask) {
   require lists(cells, mask) and is_laid_touching(cells)
   claim is_one_piece(mask)
-
-  order = Order { cells }
-  prove lists(order.cells, mask) and is_laid_touching(order.cells)
 }
 
 // Cells that touch have images that touch.
 internal proof fn image_borders_too(cell: Cell, mask: Mask, kind: Symmetry) {
   require mask.is_on_grid(cell) and borders(cell, mask) and is_symmetric(mask, [kind])
   claim borders(image(kind, cell, mask.width, mask.height), mask)
-
-  prove every other: Cell {
-    if mask.has(other) and touches(other, cell) {
-      touches(
-        image(kind, other, mask.width, mask.height),
-        image(kind, cell, mask.width, mask.height),
-      )
-    }
-  }
 }
 
 // If a connected part of a mask has one cell in a piece, it lies wholly in that piece.

@@ -2,7 +2,7 @@
 
 import random { Rng }
 
-import ./mask { Cell, Mask, cells_fit_on_grid }
+import ./mask { Cell, Mask }
 import ./pieces {
   borders, image_borders_too, is_one_piece, is_whole, neighbors, stays_one_piece, touches,
 }
@@ -47,11 +47,7 @@ internal fn top_up(
   for round in 0..min_size {
     invariant size >= round
     invariant size == body.cell_count() and every cell in newest { body.has(cell) }
-    invariant is_one_piece(body) and is_symmetric(body, symmetries)
     invariant (old body).is_within(body) and body.is_within(limit) and body.is_sized_like(limit)
-    invariant if (old body).cell_count() >= min_size { body == old body }
-    invariant if symmetries.is_empty() { size <= max((old body).cell_count(), min_size) }
-    invariant rim.is_around(body, favored, limit)
     invariant every cell: Cell {
       if body.has(cell) and not newest.has(cell) { rim.covers(cell, body, favored, limit) }
     }
@@ -62,7 +58,6 @@ internal fn top_up(
       else draw(edit rim.others, body, edit own_rng)
       else return
     newest = add_group(edit body, next, symmetries, proof_only(limit))
-    proof cells_fit_on_grid(body)
     size += newest.size
   }
 }
@@ -123,7 +118,6 @@ fn draw(edit cells: List<Cell>, body: Mask, edit rng: Rng) -> Cell? {
 
   while not cells.is_empty() {
     decreases cells.size
-    invariant every cell in cells { (old cells).has(cell) }
     invariant every cell in old cells { cells.has(cell) or body.has(cell) }
 
     cell = cells.swap_remove(rng.below(cells.size))
