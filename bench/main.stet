@@ -1,4 +1,5 @@
-// Checks that a roster carries on, and stays quick, with thousands of members.
+// Checks that a roster carries on, and stays quick, with thousands of members, and that a huge body
+// is topped up quickly.
 
 import emblems { Emblem, Roster, Template }
 
@@ -55,6 +56,17 @@ fn check_speed(template: Template, min_distance: Size) {
   confirm(median(admitting) < 10ms, "admitting one takes under 10 ms: {median(admitting)}")
 }
 
+fn check_topping_up() {
+  template = Template.parse(("?".repeat(1000) + "\n").repeat(1000))
+  began = Clock.monotonic()
+  mother = template.grow(1, fill: 0, min_size: 500_000)
+  child = mother.breed(template.grow(2, fill: 0), seed: 3, min_size: 1 << 56)
+  took = Clock.monotonic() - began
+  confirm(mother.body_cells().size == 500_000, "a speck is topped up to 500,000 cells")
+  confirm(child.body_cells().size == 1_000_000, "its child fills the template")
+  confirm(took < 10s, "that takes under 10 s: {took}")
+}
+
 // A busy machine can hold up any one call.
 fn median(times: [Duration]) -> Duration { times.sorted()[times.size / 2] }
 
@@ -64,4 +76,5 @@ fn main() {
   check_breeding_again(template)
   check_speed(template, 10)
   check_speed(template, 64)  // This one is so crowded that most tries miss.
+  check_topping_up()
 }

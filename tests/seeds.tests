@@ -107,3 +107,27 @@ test fingerprint {
   "???????\n?a???a?\n??...??\n?d...d?\n??...??\n?a???a?\n???????" => "a20f971c1a3d7c1e"
   "#??????\n???????\n??.????\n???D???\n???????\n?aa??A?\n???????" => "124bcbe63b30950f"
 }
+
+// The same for bodies that are topped up.
+fn topped_up_fingerprint(drawing: Str) -> Text {
+  var hash = sha256.Sha256.new()
+  var lists: List<List<Symmetry>> = [[], [:left_right, :diagonal]]
+  for kind in Symmetry.all { lists.push([kind]) }
+  for seed, symmetries in lists {
+    template = Template.parse(drawing, symmetries)
+    stranger = template.grow(-seed - 1)
+    for i, member in template.grow_set(5, 4, seed, fill: 20, patience: 10, min_size: 10) {
+      hash.add("{member}")
+      for mutation in [0, 5] {
+        hash.add("{member.breed(stranger, i, mutation, min_size: 16)}")
+      }
+    }
+  }
+
+  codec.hex(hash.digest()[..8])
+}
+
+test topped_up_fingerprint {
+  blank  => "524d40d2950f5d25"
+  dotted => "94cc4121ce091a50"
+}
