@@ -53,18 +53,36 @@ List any of the symmetries `:left_right`, `:top_bottom` and `:half_turn`, and fo
 | Call | What it does |
 |-|-|
 | `Template.parse(drawing, symmetries = [])` | Reads a template. It fails with a `TemplateError` if the drawing can't be read, or no body could obey it. |
-| `template.grow(seed, fill = 50)` | Grows an emblem. `fill` is the percent chance that an optional cell is tried. |
-| `template.grow_set(count, min_distance, seed, fill = 50, patience = 1000)` | Grows emblems that differ in at least `min_distance` body cells. **Check its size:** it comes back short after `patience` misses in a row. |
-| `emblem.breed(other, seed, mutation = 5)` | Breeds a child. `mutation` is the percent chance that a cell which neither parent has is tried. |
+| `template.grow(seed, fill = 50, min_size = 0)` | Grows an emblem. `fill` is the percent chance that an optional cell is tried. |
+| `template.grow_set(count, min_distance, seed, fill = 50, patience = 1000, min_size = 0)` | Grows emblems that differ in at least `min_distance` body cells. **Check its size:** it comes back short after `patience` misses in a row. |
+| `emblem.breed(other, seed, mutation = 5, min_size = 0)` | Breeds a child. `mutation` is the percent chance that a cell which neither parent has is tried. |
 | `emblem.distance(other)` | Counts the body cells that differ. Like `breed`, it fails if the templates differ. |
 | `emblem.roles(light = :top)` | Returns the picture's rows, with a margin of one cell for the outline. The light can also be `:top_left`, `:top_right` or `:flat`. |
 | `emblem.body_cells()`, `template.restore(cells)` | Lists a body's cells to save, and rebuilds the emblem from them. `restore` fails if they don't obey the template, or are outside the area that it uses. |
 
-`fill` and `mutation` are a `Percent`, from 0 to 100. `patience` is a `Tries`, of 1 or more, and `count` and `min_distance` are a `Size`, which can't be negative. **Passing a number outside its range panics,** so check one from outside first, as in `emblems.Percent.of(n) else fail …`.
+`fill` and `mutation` are a `Percent`, from 0 to 100. `patience` is a `Tries`, of 1 or more, and `count`, `min_distance` and `min_size` are a `Size`, which can't be negative. **Passing a number outside its range panics,** so check one from outside first, as in `emblems.Percent.of(n) else fail …`.
 
 The roles are `background`, `outline`, `main`, `main_light`, `main_shadow`, `accent`, `accent_light`, `accent_shadow` and `detail`.
 
 Growing and painting a 16 by 16 emblem takes about 20 µs. A set compares every pair, so 1,000 members take about 30 ms, and 10,000 take 2 s.
+
+## A smallest size
+A template with few solid cells can give a body of a cell or two. Every call that takes a `fill` or a `mutation` also takes a `min_size`, in body cells:
+
+```stet
+template = Template.parse("?????\n".repeat(5))
+mother = template.grow(seed: 5, min_size: 8)  // This has 8 cells, where it would have had 3.
+father = template.grow(seed: 2, min_size: 8)
+child = mother.breed(father, seed: 3, min_size: 8)
+team = template.grow_set(count: 8, min_distance: 5, seed: 1, min_size: 8)
+```
+A body that's large enough stays exactly the same. One that's too small keeps its cells, and is topped up with cells beside it until it has `min_size`. A child takes its parents' cells first, and otherwise the seed decides. A symmetry adds cells in groups of up to eight, so the last group may pass the size. In a set, a roster or a litter, each try is topped up before it's compared.
+
+**A body stays smaller when there's no cell left that it may take.** That's no failure, so check `body_cells().size` if it matters. It happens in two ways:
+- The body already fills the area that its template uses, as it does at a `fill` of 100. That leaves out optional cells that can't be joined to it, or that a symmetry pairs with empty ones.
+- It's a child with a `mutation` of 0, and no cell of either parent is left beside it. Such a child never takes a cell that neither parent has. With any other `mutation`, it takes as many as it needs.
+
+The size belongs to the one call, so pass it again for each generation, and when you ask a roster to carry on. `restore`, `start` and `admit` accept a body of any size.
 
 ## Rosters
 A set is grown once. A `Roster` is a collection that changes, and stays easy to tell apart. It has `members`, in the order they joined, and `reserved` emblems, such as old avatars, which members keep clear of. Its `template` and `min_distance` are fixed. You can read those four fields, and only its calls change the lists.
@@ -113,8 +131,8 @@ fn load_body(template: Template, body: SavedBody) -> Emblem {
 | `Roster.start(template, min_distance, reserved = [], members = [])` | Admits the members in order. It fails with a `StartError`, which has the position of the first emblem that's refused, and why. |
 | `roster.admit(emblem)` | Adds a member at the end, or fails with a `Clash`. That has the `nearest` emblem, their `distance`, whether it `is_reserved`, and its `position` in its list. On a tie, reserved comes before member, and then the earlier one. |
 | `roster.remove(emblem)`, `roster.retire(emblem)` | Frees a member's place, or moves it to the end of `reserved`. Each returns false, and changes nothing, if it wasn't a member. |
-| `roster.grow(count, seed, fill = 50, patience = 1000)` | Grows new members, and returns them. From a roster that holds nothing, they're what `grow_set` gives. |
-| `roster.breed_litter(mother, father, count, seed, mutation = 5, patience = 1000)` | Breeds new members, and returns them. The parents needn't be in the roster. The first try is what `breed` gives. |
+| `roster.grow(count, seed, fill = 50, patience = 1000, min_size = 0)` | Grows new members, and returns them. From a roster that holds nothing, they're what `grow_set` gives. |
+| `roster.breed_litter(mother, father, count, seed, mutation = 5, patience = 1000, min_size = 0)` | Breeds new members, and returns them. The parents needn't be in the roster. The first try is what `breed` gives. |
 
 An emblem of another template makes a call fail with `DifferentTemplates`, or `start` with a `StartError`. A refused call changes nothing. Positions count from 0 in an error's data, and from 1 in its message.
 
@@ -128,21 +146,24 @@ With 10,000 members of 16 by 16, admitting one takes about 0.03 ms, and so does 
 - Every body, whether grown, bred or restored, is one connected piece. It has each requested symmetry, every cell drawn as `#`, `A` or `D`, and none drawn as `.`.
 - On a grid of any size, each mirror or turn moves all the cells as one sheet, and puts the corners where its name says.
 - A template has just the requested symmetries, and allows every body that obeys its drawing. If no cell is solid, it allows those in one connected area.
-- Any two members of a set are distinct, and differ in at least `min_distance` body cells. Each try is grown with the given `fill`, and is kept if it's far enough from the members so far. A set has exactly `count` members, or fewer if its last `patience` tries all missed.
+- Any two members of a set are distinct, and differ in at least `min_distance` body cells. Each try is grown with the given `fill` and `min_size`, and is kept if it's far enough from the members so far. A set has exactly `count` members, or fewer if its last `patience` tries all missed.
 - A child keeps every body cell that both parents share. With no mutation, it has no cell that neither has. `breed` and `distance` fail only if the templates differ.
+- Every emblem, child, member of a set, newcomer and child in a litter has at least `min_size` cells, unless it fills its template's area, or is a child with no mutation that has no parent's cell left beside it.
+- Topping up keeps all of a body's cells, and adds none once the body has `min_size`. With no symmetry, it never passes that size. It picks a cell that neither parent has only when no parent's cell is beside the child.
 - `restore` gives back any emblem of its template from that emblem's cells, in any order and with any repeats. It refuses every other list.
 - In `roles`, each body cell has a role of its letter's color, the outline covers exactly the other cells that share a side with the body, and no other cell has a role that `is_body`.
 - No member of a roster ever clashes with another member or with a reserved emblem, and all of them have its template.
 - `admit` accepts exactly the emblems of the template that clash with nothing held, and `start` exactly the lists that keep the rule above. `admit`'s `Clash` has the nearest emblem, with ties settled as above. Starting from a roster's own four fields always succeeds, and gives the same four.
 - A roster's calls add only at the end of a list, take out only the member that's named, and keep the others in order. `remove` and `retire` say truly whether it was a member. Every call refuses an emblem of another template, and a refused call changes nothing.
-- A roster's `grow` and `breed_litter` return just the members that they added, and at most `count`. They use the given `fill` or `mutation` for every try, leave out no try that would still fit, and come back short only if their last `patience` tries all clashed. Every child in a litter obeys the rules for a body and for a child.
+- A roster's `grow` and `breed_litter` return just the members that they added, and at most `count`. They use the given `fill` or `mutation`, and `min_size`, for every try, leave out no try that would still fit, and come back short only if their last `patience` tries all clashed. Every child in a litter obeys the rules for a body and for a child.
 
 Two things limit those proofs:
 - They rely on the claims of Stet's own libraries, which split the drawing into lines and supply the random numbers.
 - A program that imports the package can't say `must not panic`, since Stet doesn't carry over the proofs that rest on this package's `proved require`s. It can say `must terminate` and `must only panic explicitly`, which also proves that its numbers are in range.
 
 ## What's only tested
-- A seed gives the same emblem, child or set from one version to the next. tests/seeds.tests pins examples for each symmetry, with and without solid cells.
+- A seed gives the same emblem, child or set from one version to the next. tests/seeds.tests pins examples for each symmetry, with and without solid cells, and with and without a `min_size`.
+- The body that's topped up is the one that its seed gives with no `min_size`, and topping up one try doesn't change the later ones. Topped-up bodies vary in shape, and a symmetry adds only the cells that it has to.
 - `fill` and `mutation` give about the chances that they name, different seeds vary, any body of a small template can be grown, and a child takes after both parents.
 - A set starts with its seed's own emblem, and asking for more keeps its earlier members.
 - A roster that holds nothing grows what `grow_set` does. A litter starts with what `breed` gives, and is the same whichever parent is first. Tries join in the order they're made.

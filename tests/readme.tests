@@ -1,4 +1,4 @@
-// Runs a copy of the README's example of a roster.
+// Runs copies of the README's examples of a roster and a smallest size.
 
 import emblems { Cell, Emblem, Roster, Template }
 import json { Json }
@@ -42,4 +42,14 @@ test "users get avatars until there's no room, across a save and a load" {
   expect loaded == roster
   expect new_avatar(edit loaded, 4) is some(avatar) and loaded.members == roster.members + [avatar]
   expect new_avatar(edit loaded, 5) is none
+}
+
+test "the example of a smallest size has no speck" {
+  template = Template.parse("?????\n".repeat(5))
+  mother = template.grow(seed: 5, min_size: 8)
+  father = template.grow(seed: 2, min_size: 8)
+  child = mother.breed(father, seed: 3, min_size: 8)
+  team = template.grow_set(count: 8, min_distance: 5, seed: 1, min_size: 8)
+  expect mother.body_cells().size == 8 and template.grow(seed: 5).body_cells().size == 3
+  expect team.size == 8 and (team + [father, child]).all(emblem => emblem.body_cells().size >= 8)
 }
