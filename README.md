@@ -141,30 +141,41 @@ An emblem of another template makes a call fail with `DifferentTemplates`, or `s
 With 10,000 members of 16 by 16, admitting one takes about 0.03 ms, and so does each try. Growing one from a fresh seed usually takes 0.1 ms, but about 1 ms in a roster so crowded that most tries miss, and 1,000 misses take over 30 ms. Starting that roster takes 0.15 s, and asking again for the seed that grew all of it takes 0.4 s, or several seconds if it's crowded.
 
 ## What's proved
-- Given numbers in their ranges, no call panics, and every call ends, as long as memory lasts. That's no limit on time: a large `count` or `patience` can still take very long.
-- `parse` accepts a drawing exactly when some body obeys it, and it's a rectangle of known letters, and a square if a symmetry needs one.
+Given numbers in their ranges, no call panics, and every call ends, as long as memory lasts. A large `count` or `patience` can still take very long.
+
+**Templates and emblems**
+- `parse` accepts a drawing exactly when it's well formed and some body obeys it. Well formed means a rectangle of known marks, or a square if a symmetry needs one.
 - Every body, whether grown, bred or restored, is one connected piece. It has each requested symmetry, every cell drawn as `#`, `A` or `D`, and none drawn as `.`.
-- On a grid of any size, each mirror or turn moves all the cells as one sheet, and puts the corners where its name says.
-- A template has just the requested symmetries, and allows every body that obeys its drawing. If no cell is solid, it allows those in one connected area.
-- Any two members of a set are distinct, and differ in at least `min_distance` body cells. Each try is grown with the given `fill` and `min_size`, and is kept if it's far enough from the members so far. A set has exactly `count` members, or fewer if its last `patience` tries all missed.
-- A child keeps every body cell that both parents share. With no mutation, it has no cell that neither has. `breed` and `distance` fail only if the templates differ.
-- Every emblem, child, member of a set, newcomer and child in a litter has at least `min_size` cells, unless it fills its template's area, or is a child with no mutation that has no parent's cell left beside it.
-- Topping up keeps all of a body's cells, and adds none once the body has `min_size`. With no symmetry, it never passes that size. It picks a cell that neither parent has only when no parent's cell is beside the child.
+- Each symmetry is the mirror or turn that its name says, on a grid of any size.
+- A template has just the requested symmetries, and allows every body that obeys its drawing. If no cell is solid, it allows only those in one connected area.
+- A child keeps every body cell that both parents share. At a `mutation` of 0, all its cells come from its parents.
+- `breed` and `distance` fail only if the templates differ.
 - `restore` gives back any emblem of its template from that emblem's cells, in any order and with any repeats. It refuses every other list.
-- In `roles`, each body cell has a role of its letter's color, the outline covers exactly the other cells that share a side with the body, and no other cell has a role that `is_body`.
+- `roles` shows exactly the body, with each cell in the color that it was drawn in. The outline covers exactly the other cells that share a side with the body.
+
+**A smallest size**
+- Every body that's grown or bred, alone or in a set, roster or litter, has at least `min_size` cells, unless there's no cell left that it may take. [A smallest size](#a-smallest-size) gives the two ways that can happen.
+- Topping up keeps all of a body's cells, and picks no more once the body has `min_size`. It passes that size only if there's a symmetry. For a child, it picks a parent's cell whenever one is beside the body. This is proved of the top-up step alone: that each call gives it the seed's usual body, and returns just what it made, is only tested.
+
+**Sets and rosters**
+- Any two members of a set are distinct, and differ in at least `min_distance` body cells.
 - No member of a roster ever clashes with another member or with a reserved emblem, and all of them have its template.
-- `admit` accepts exactly the emblems of the template that clash with nothing held, and `start` exactly the lists that keep the rule above. `admit`'s `Clash` has the nearest emblem, with ties settled as above. Starting from a roster's own four fields always succeeds, and gives the same four.
-- A roster's calls add only at the end of a list, take out only the member that's named, and keep the others in order. `remove` and `retire` say truly whether it was a member. Every call refuses an emblem of another template, and a refused call changes nothing.
-- A roster's `grow` and `breed_litter` return just the members that they added, and at most `count`. They use the given `fill` or `mutation`, and `min_size`, for every try, leave out no try that would still fit, and come back short only if their last `patience` tries all clashed. Every child in a litter obeys the rules for a body and for a child.
+- `grow_set`, and a roster's `grow` and `breed_litter`, make every try with the `fill` or `mutation` and the `min_size` that you gave, and throw away no try that would fit. They return `count` emblems, or fewer only if their last `patience` tries all clashed. That each try is a fresh one is only tested.
+- A roster's `grow` and `breed_litter` return just the members that they added. Every child in a litter obeys the rules above for a body and for a child.
+- `admit` accepts an emblem of its template exactly when it clashes with no member or reserved emblem. Otherwise its `Clash` names the nearest one, with ties settled as [Rosters](#rosters) says.
+- `start` succeeds exactly when all the emblems have its template and no member clashes. Starting from a roster's own four fields always succeeds, and gives the same four.
+- A roster's calls add only at the end of a list, take out only the member that's named, and keep the others in order. `remove` and `retire` return true exactly when it was a member.
+- Every call of a roster refuses an emblem of another template, and a refused call changes nothing.
 
 Two things limit those proofs:
 - They rely on the claims of Stet's own libraries, which split the drawing into lines and supply the random numbers.
-- A program that imports the package can't say `must not panic`, since Stet doesn't carry over the proofs that rest on this package's `proved require`s. It can say `must terminate` and `must only panic explicitly`, which also proves that its numbers are in range.
+- A program that imports the package can't say `must not panic`, since Stet doesn't carry all of these proofs over to it. It can say `must terminate` and `must only panic explicitly`, which also proves that the numbers it passes are in range.
 
 ## What's only tested
 - A seed gives the same emblem, child or set from one version to the next. tests/seeds.tests pins examples for each symmetry, with and without solid cells, and with and without a `min_size`.
-- The body that's topped up is the one that its seed gives with no `min_size`, and topping up one try doesn't change the later ones. Topped-up bodies vary in shape, and a symmetry adds only the cells that it has to.
-- `fill` and `mutation` give about the chances that they name, different seeds vary, any body of a small template can be grown, and a child takes after both parents.
+- An emblem or child that's already large enough is the same with or without a `min_size`. A smaller one is that same body, topped up. Topping up one try doesn't change the later ones.
+- Topped-up bodies vary in shape. Each cell that's picked brings only the cells that the symmetries pair it with, so a top-up passes `min_size` by at most seven.
+- `fill` and `mutation` give about the chances that they name, different seeds and tries vary, any body of a small template can be grown, and a child takes after both parents.
 - A set starts with its seed's own emblem, and asking for more keeps its earlier members.
 - A roster that holds nothing grows what `grow_set` does. A litter starts with what `breed` gives, and is the same whichever parent is first. Tries join in the order they're made.
 - Asking a roster again carries on, and one that's saved and loaded behaves the same. test/large_rosters.sh tries that with 3,000 members, and times a roster of 10,000.
