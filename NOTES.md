@@ -1,7 +1,7 @@
 # Notes
 
 ## Open questions about the spec
-- At a mutation of 0, may a child be topped up with a cell that neither parent has? Taken as no. README.md already promises that such a child has no cell that neither has, and the ticket doesn't take that back. So it stays below its smallest size once no parent's cell is beside it: with `#????`, the child of `#` and `##` stops at two cells. Any mutation above 0 lets it reach the size.
+None.
 
 ## Rules that must always hold
 1. Every body is one connected piece, and is never blank.
@@ -20,6 +20,7 @@
 14. Asking a roster again carries on: 5 and then 3 more gives the same as 8 at once, however large it is, and even if I saved and loaded it in between.
 15. A body is never smaller than I asked while there's a cell left that it may take.
 16. With no smallest size, every seed gives the same emblem, child, set, newcomers and litter as before there was one.
+17. At a mutation of 0, a child has only its parents' cells, even when it's topped up. It stays below its smallest size once no parent's cell is beside it.
 
 ## Other rules
 - Cells are connected only if they share a side. Meeting at a corner doesn't count.

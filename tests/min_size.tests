@@ -111,6 +111,15 @@ test "without mutation, a child can't cross a gap between its parents" {
   expect [left, right].has(left.breed(right, each(0..20), mutation: 0, min_size: 4))
 }
 
+test "without mutation a child may stay a speck, and with any it reaches its size" {
+  template = Template.parse("???????")
+  left = template.restore([Cell { x: 0, y: 0 }])
+  right = template.restore(List.filled_by(5, i => Cell { x: 2 + i, y: 0 }))
+  seeds = List.filled_by(100, i => i + 1)
+  expect seeds.count(seed => size_of(left.breed(right, seed, mutation: 0, min_size: 4)) == 1) == 27
+  expect seeds.all(seed => size_of(left.breed(right, seed, mutation: 1, min_size: 4)) >= 4)
+}
+
 test "a litter starts with its seed's topped-up child, and its later tries are as they were" {
   seed = each(1..10)
   (mother, father) = (square(9).grow(1, fill: 60), square(9).grow(2, fill: 60))
