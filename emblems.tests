@@ -372,6 +372,54 @@ test "a set keeps each try that's far enough, and gives up only after patience m
   }
 }
 
+// Follows the rule on patience in NOTES.md, one try at a time.
+fn model_newcomers(
+  roster: Roster,
+  count: Size,
+  patience: Tries,
+  next_body: fn() -> Mask,
+) -> List<Emblem> {
+  held = roster.reserved + roster.members
+  var unmet = copy held, newcomers = List<Emblem>(), misses = 0
+  while newcomers.size < count and misses < patience {
+    tried = Emblem { body: next_body(), template: roster.template }
+    is_clear = (held + newcomers).all(other => {
+      other != tried and model_distance(other, tried) >= roster.min_distance
+    })
+
+    misses = if is_clear or unmet.has(tried) { 0 } else { misses + 1 }
+    unmet.retain(other => other != tried)
+    if is_clear { newcomers.push(tried) }
+  }
+
+  newcomers
+}
+
+test "a roster's patience starts again just when a try joins, or first meets one that's held" {
+  (min_distance, patience) = (each(0, 1, 2), each(1, 2, 3, 6))
+  template = Template.parse("??\n##\n??")
+  (layout, mother, father) = (template.layout.value, template.grow(1, 0), template.grow(1, 100))
+
+  // Each reserved emblem is listed twice, and members leave, so that positions shift.
+  var roster = Roster.start(template, min_distance, [mother, mother, father, father])
+  for seed in 0..40 {
+    var growing = random.stream(seed, growing_stream)
+    grown = model_newcomers(roster, 3, patience, () => bodies.grow(layout, 50, 0, edit growing))
+    expect roster.grow(3, seed, patience: patience) == grown
+    if roster.members.first() is some(eldest) {
+      expect if seed % 16 == 5 { roster.retire(eldest) } else { roster.remove(eldest) }
+    }
+
+    var breeding = random.stream(seed, breeding_stream)
+    bred = model_newcomers(roster, 3, patience, () => {
+      bodies.breed(layout, mother.body, father.body, 5, 0, edit breeding)
+    })
+
+    expect roster.breed_litter(mother, father, 3, seed, patience: patience) == bred
+    if roster.members.last() is some(youngest) { expect roster.remove(youngest) }
+  }
+}
+
 test "a set starts with the emblem of its seed and fill" (seed: i128, fill: Percent) {
   expect creatures().grow_set(3, 1, seed, fill, patience: 5)[0] == creatures().grow(seed, fill)
 }
