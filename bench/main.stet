@@ -1,7 +1,7 @@
-// Checks that a roster carries on, and stays quick, with thousands of members, and that a huge body
-// is topped up quickly.
+// Checks that a roster carries on, and stays quick, with thousands of members, that a full one is
+// quick to say so, and that a huge body is topped up quickly.
 
-import emblems { Emblem, Roster, Template }
+import emblems { Cell, Emblem, Roster, Template, Tries }
 
 data Unmet { expectation: Text }
 
@@ -14,14 +14,15 @@ fn confirm(is_met: Bool, expectation: Str) {
   Console.print(expectation)
 }
 
-fn load(template: Template, members: [Emblem]) -> Roster {
-  Roster.start(template, 10, members: members.map(member => template.restore(member.body_cells())))
+fn load(template: Template, min_distance: Size, members: [Emblem]) -> Roster {
+  restored = members.map(member => template.restore(member.body_cells()))
+  Roster.start(template, min_distance, members: restored)
 }
 
 // This is the owner's case 8.
 fn check_growing_again(template: Template) {
   var roster = Roster.start(template, 10)
-  var loaded = load(template, roster.grow(3000, seed: 1))
+  var loaded = load(template, 10, roster.grow(3000, seed: 1))
   confirm(loaded.grow(5, seed: 1).size == 5, "5 more grow after 3,000")
   confirm(loaded.members == template.grow_set(3005, 10, seed: 1), "they make the set of 3,005")
 }
@@ -32,7 +33,7 @@ fn check_breeding_again(template: Template) {
   litter = roster.breed_litter(mother, father, 3005, seed: 1)
   confirm(litter.size == 3005, "a litter has 3,005 children")
 
-  var loaded = load(template, litter[..3000])
+  var loaded = load(template, 10, litter[..3000])
   confirm(loaded.breed_litter(mother, father, 5, seed: 1) == litter[3000..], "it carries on")
 }
 
@@ -56,6 +57,89 @@ fn check_speed(template: Template, min_distance: Size) {
   confirm(median(admitting) < 10ms, "admitting one takes under 10 ms: {median(admitting)}")
 }
 
+// A solid row between two optional ones. Any choice of its optional cells is a body.
+fn combs(width: Size) -> Template {
+  Template.parse(["?", "#", "?"].map(mark => mark.repeat(width)).join("\n"))
+}
+
+// Lists the combs that fill a roster at a distance of up to 2. At 2, those are the ones that have
+// an even number of teeth.
+fn full_house(width: Size, min_distance: Size) -> List<Emblem> {
+  template = combs(width)
+  var house = List<Emblem>()
+  for teeth in 0..(1 << (2 * width)) {
+    if min_distance == 2 and u64(teeth).count_ones() % 2 == 1 { continue }
+    var cells = List.filled_by(width, x => Cell { x, y: 1 })
+    for tooth in 0..2 * width {
+      if (teeth >> tooth) & 1 == 1 {
+        cells.push(Cell { x: tooth % width, y: 2 * (tooth / width) })
+      }
+    }
+
+    house.push(template.restore(cells))
+  }
+
+  house
+}
+
+// Confirms that a call finds no room, in under a limit. A busy machine can hold up any one call, so
+// it has five chances.
+fn confirm_refusal<E>(name: Str, limit_now: fn() -> Duration, call: fn() -> List<Emblem> fails E) {
+  for chance in 1..=5 {
+    limit = limit_now()
+    began = Clock.monotonic()
+    if not call().is_empty() { fail Unmet { expectation: "{name} gives none" } }
+    took = Clock.monotonic() - began
+    if took < limit or chance == 5 {
+      return confirm(took < limit, "{name} gives none in under {limit}: {took}")
+    }
+  }
+}
+
+// Times this many tries, which are compared with just one emblem.
+fn time_tries(template: Template, count: Tries) -> Duration {
+  began = Clock.monotonic()
+  set = template.grow_set(2, min_distance: 1000, seed: 1, patience: count)
+  if set.size != 1 { panic("no two bodies are that far apart") }
+  Clock.monotonic() - began
+}
+
+fn check_full_combs(min_distance: Size, limit: Duration) {
+  members = full_house(8, min_distance)
+  var roster = Roster.start(combs(8), min_distance, members: members)
+  confirm_refusal("a roster of {members.size}", () => limit, () => roster.grow(1, seed: 1))
+  confirm(roster.members == members, "its members are unchanged")
+}
+
+fn check_signing_up() {
+  drawing = ".a?????a.\n??#####??\n?#D###D#?\n???###???\n.??aAa??.\n.?#...#?."
+  template = Template.parse(drawing, [:left_right])
+  var roster = Roster.start(template, 1), fingerprint = 0
+  for seed in 1..=5472 {
+    [newcomer] = roster.grow(1, seed) else fail Unmet { expectation: "seed {seed} gives one" }
+    for byte in "{newcomer}".bytes { fingerprint = (31 * fingerprint + byte) % 1_000_000_007 }
+  }
+
+  confirm(fingerprint == 878_173_985, "5,472 seeds still give the same newcomers")
+
+  // The rule on patience calls for about 50,000 tries, so a slow machine is given longer.
+  confirm_refusal(
+    "seed 5,473",
+    () => max(250ms, time_tries(template, 70_000)),
+    () => { roster.grow(1, seed: 5473) },
+  )
+}
+
+fn check_growing_again_when_nearly_full() {
+  template = combs(6)
+  var roster = Roster.start(template, 1)
+  confirm(roster.grow(4000, seed: 1).size == 4000, "4,000 of 4,096 bodies grow")
+
+  var loaded = load(template, 1, roster.members)
+  confirm(loaded.grow(5, seed: 1).size == 5, "5 more grow after those")
+  confirm(loaded.members == template.grow_set(4005, 1, seed: 1), "they make the set of 4,005")
+}
+
 fn check_topping_up() {
   template = Template.parse(("?".repeat(1000) + "\n").repeat(1000))
   began = Clock.monotonic()
@@ -76,5 +160,9 @@ fn main() {
   check_breeding_again(template)
   check_speed(template, 10)
   check_speed(template, 64)  // This one is so crowded that most tries miss.
+  check_growing_again_when_nearly_full()
+  check_signing_up()
+  check_full_combs(1, limit: 2s)
+  check_full_combs(2, limit: 5s)
   check_topping_up()
 }
