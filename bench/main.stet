@@ -111,6 +111,30 @@ fn check_full_combs(min_distance: Size, limit: Duration) {
   confirm(roster.members == members, "its members are unchanged")
 }
 
+// A full roster of combs makes up to about six tries for each body that there is. Comparing them
+// with what it holds shouldn't take many times as long as making them.
+fn check_that_refusals_keep_pace(width: Size, min_distance: Size) {
+  template = combs(width)
+  (bare, full) = (template.grow(1, fill: 0), template.grow(1, fill: 100))
+  house = full_house(width, min_distance)
+  tries = 1000 + 6 * (1 << (2 * width))
+  for reserved in [0, house.size / 2, house.size] {
+    var roster = Roster.start(template, min_distance, house[..reserved], house[reserved..])
+    name = "at distance {min_distance}, holding {house.size} with {reserved} reserved,"
+    confirm_refusal(
+      "{name} growing",
+      () => time_tries(template, tries) * 8,
+      () => { roster.grow(1, seed: reserved) },
+    )
+
+    confirm_refusal(
+      "{name} breeding",
+      () => time_tries(template, tries) * 8,
+      () => { roster.breed_litter(bare, full, 1, seed: reserved) },
+    )
+  }
+}
+
 fn check_signing_up() {
   drawing = ".a?????a.\n??#####??\n?#D###D#?\n???###???\n.??aAa??.\n.?#...#?."
   template = Template.parse(drawing, [:left_right])
@@ -161,6 +185,10 @@ fn main() {
   check_speed(template, 10)
   check_speed(template, 64)  // This one is so crowded that most tries miss.
   check_growing_again_when_nearly_full()
+  for width in [3, 5, 7] {
+    for min_distance in 0..=2 { check_that_refusals_keep_pace(width, min_distance) }
+  }
+
   check_signing_up()
   check_full_combs(1, limit: 2s)
   check_full_combs(2, limit: 5s)
