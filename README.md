@@ -138,7 +138,19 @@ An emblem of another template makes a call fail with `DifferentTemplates`, or `s
 
 **Check the size of what `grow` and `breed_litter` return:** they come back short after `patience` misses in a row. Asking again with the same seed carries on, so 5 and then 3 more gives the same as 8 at once, even across a save and a load. To do that, a call repeats the seed's earlier tries, and starts its count of misses again the first time it meets each emblem that the roster holds.
 
-With 10,000 members of 16 by 16, admitting one takes about 0.03 ms, and so does each try. Growing one from a fresh seed usually takes 0.1 ms, but about 1 ms in a roster so crowded that most tries miss, and 1,000 misses take over 30 ms. Starting that roster takes 0.15 s, and asking again for the seed that grew all of it takes 0.4 s, or several seconds if it's crowded.
+With 10,000 members of 16 by 16, admitting one takes about 0.03 ms, and each try at most that. Growing one from a fresh seed usually takes 0.1 ms, or 0.4 ms in a roster so crowded that most tries miss. Starting that roster takes 0.15 s, and asking again for the seed that grew all of it takes 0.2 s, or 3 s if it's crowded.
+
+**A refusal can take many more tries than `patience`,** even from a fresh seed, since each held emblem that it meets starts the count again. That matters once the roster holds more than about one in `patience` of the bodies that the template gives. It can then make several tries for each body that there is, such as 50,000 for the 5,472 below, and more with a larger `patience`. A try that's already held is found at once, and any other is compared with the held emblems until one clashes. Litters cost about the same.
+
+| The roster | Getting none takes about |
+|-|-|
+| 10,000 members of 16 by 16, with 1,000 misses and no more | 15 to 50 ms |
+| 5,472 members of the first template above, at distance 1 | 0.2 s |
+| All 65,536 bodies of a template, at distance 1 | 0.6 s |
+| 32,768 of those, at distance 2 | 2 to 3 s |
+| 19,475 of a template's million bodies, at distance 3 | 14 s |
+
+Every call on a full roster pays that again, so choose a template with room to spare.
 
 ## What's proved
 Given numbers in their ranges, no call panics, and every call ends, as long as memory lasts. A large `count` or `patience` can still take very long.
@@ -178,7 +190,8 @@ Two things limit those proofs:
 - `fill` and `mutation` give about the chances that they name, different seeds and tries vary, any body of a small template can be grown, and a child takes after both parents.
 - A set starts with its seed's own emblem, and asking for more keeps its earlier members.
 - A roster that holds nothing grows what `grow_set` does. A litter starts with what `breed` gives, and is the same whichever parent is first. Tries join in the order they're made.
-- Asking a roster again carries on, and one that's saved and loaded behaves the same. test/large_rosters.sh tries that with 3,000 members, and times a roster of 10,000.
+- Asking a roster again carries on, and one that's saved and loaded behaves the same. test/large_rosters.sh tries that with 3,000 and 4,000 members, and times a roster of 10,000 and the refusals of full ones.
+- Exactly when a roster's count of misses starts again, and so how many tries a call makes.
 - What a `StartError` names, and the words of a roster's refusals.
 - With no solid cell, the area that's chosen is the largest. Specks are dropped and not bridged to, and a bridge goes the long way if that adds fewer cells.
 - The reason that an error gives, and the row or cell that it names, are true of the input.

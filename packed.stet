@@ -49,6 +49,16 @@ internal proof fn packing_keeps_distance(ours: Packed, theirs: Packed, a: Mask, 
   all_cells_are_counted(a, b, 64 * ours.words.size)
 }
 
+internal proof fn only_equals_are_0_apart(ours: Packed, theirs: Packed) {
+  require ours.is_sized_like(theirs)
+  claim (ours.bits_apart(theirs) == 0) == (ours == theirs)
+
+  if ours.bits_apart(theirs) == 0 {
+    prove every i in 0..ours.words.size { (ours.words[i] ^ theirs.words[i]).count_ones() == 0 }
+    prove every i in 0..ours.words.size { ours.words[i] == theirs.words[i] }
+  }
+}
+
 internal spec fn Packed.packs(self, mask: Mask) -> Bool {
   opaque
 

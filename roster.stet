@@ -13,12 +13,15 @@ pub type Roster {
   pub readonly members: List<Emblem>,
   // The bodies of the reserved emblems and then the members. An index into this is called a slot.
   packed_bodies: List<Packed>,
+  // The same bodies, so that a try which is already held needn't be compared with any.
+  lookup: Set<Packed>,
 }
   // No member ever clashes with another member or with a reserved emblem.
   claim are_clear(@members, @reserved, @min_distance)
   claim are_of(@template, @reserved) and are_of(@template, @members)
   claim @packed_bodies.size == @reserved.size + @members.size
   claim every slot, body in @packed_bodies { body.packs((@reserved + @members)[slot].body) }
+  claim every body: Packed { @lookup.has(body) == @packed_bodies.has(body) }
 
 pub Roster is Equal
 
@@ -73,7 +76,8 @@ pub fn Roster.start(
   }
 
   packed_bodies = reserved.map(emblem => Packed.of(emblem.body))
-  var roster = Roster { template, min_distance, reserved, members: [], packed_bodies }
+  lookup = Set.of(packed_bodies)
+  var roster = Roster { template, min_distance, reserved, members: [], packed_bodies, lookup }
   for position, member in members {
     invariant roster.reserved == reserved and roster.members == members[..position]
 
@@ -115,7 +119,13 @@ pub fn Roster.admit(edit self, emblem: Emblem) fails DifferentTemplates | Clash 
   }
 
   if emblem.template != @template { fail DifferentTemplates {} }
-  Near { slot, distance } = @admit_unless_near(emblem) else return
+  body = Packed.of(emblem.body)
+  proof packed_bodies_tell_clashes(self, emblem, body)
+  Near { slot, distance } = nearest_below(max(@min_distance, 1), body, @packed_bodies) else {
+    @add_member(emblem, body)
+    return
+  }
+
   is_reserved = slot < @reserved.size
   position = if is_reserved { slot } else { slot - @reserved.size }
   nearest = if is_reserved { @reserved[position] } else { @members[position] }
@@ -134,8 +144,15 @@ pub fn Roster.remove(edit self, emblem: Emblem) -> Bool fails DifferentTemplates
 
   if emblem.template != @template { fail DifferentTemplates {} }
   position = @members.find(emblem) else return false
+  slot = @reserved.size + position
+
+  // A member clashes with nothing, so no other slot needs its body to stay in the lookup.
+  prove every other, body in @packed_bodies { other == slot or body != @packed_bodies[slot] } by {
+    packed_bodies_tell_clashes(self, emblem, @packed_bodies[slot])
+  }
+
   @members.remove(position)
-  @packed_bodies.remove(@reserved.size + position)
+  @lookup.swap_remove(@packed_bodies.remove(slot))
   true
 }
 
@@ -154,7 +171,9 @@ pub fn Roster.retire(edit self, take emblem: Emblem) -> Bool fails DifferentTemp
     mask.distance_is_symmetric(emblem.body, member.body)
   }
 
-  @packed_bodies.insert(@reserved.size, Packed.of(emblem.body))
+  body = Packed.of(emblem.body)
+  @lookup.add(body)
+  @packed_bodies.insert(@reserved.size, body)
   @reserved.push(emblem)
   true
 }
@@ -262,10 +281,11 @@ fn Roster.recruit(
 
   var newcomers = List<Emblem>(), misses = 0
 
-  // The slots of the emblems that were here before this call, and that it hasn't tried yet.
+  // The lookup's positions of the bodies that were here before this call, and that it hasn't tried
+  // yet. Newcomers go after them.
   var untried = Set<Int>()
-  untried.reserve(@packed_bodies.size)
-  for slot in 0..@packed_bodies.size { untried.add(slot) }
+  untried.reserve(@lookup.size)
+  for position in 0..@lookup.size { untried.add(position) }
 
   while newcomers.size < count and misses < patience {
     decreases (count - newcomers.size, untried.size, patience - misses)
@@ -274,56 +294,68 @@ fn Roster.recruit(
     invariant 0 <= misses <= patience and were_last_refused(misses)
 
     candidate = origin.next_try(@template, edit rng)
-    match @admit_unless_near(candidate) {
-      none => {
+    match @offer(candidate) {
+      :joined => {
         newcomers.push(candidate)
         misses = 0
       }
       // An emblem that's already here may have joined in an earlier call with this seed. The misses
       // started again then, so they do now, or this call would give up before it got as far.
-      some(near) => if near.distance == 0 and untried.swap_remove(near.slot) {
-        misses = 0
-      } else {
-        misses += 1
-      }
+      :already_held(position) if untried.swap_remove(position) => misses = 0
+      :already_held(_) | :too_near => misses += 1
     }
   }
 
   newcomers
 }
 
-data Near { slot: Size, distance: Int }
+// What became of a try. A body that's already held has this position in the lookup.
+type Outcome = joined | already_held(position: Int) | too_near
 
-// Adds an emblem to the members, or else returns the nearest one that it clashes with.
-fn Roster.admit_unless_near(edit self, emblem: Emblem) -> Near? {
+// Adds a try to the members, unless it clashes. A full roster gets many times more tries than it
+// has members, so unlike admit, this doesn't look for the nearest clash.
+fn Roster.offer(edit self, emblem: Emblem) -> Outcome {
   proved require emblem.template == @template
   spec held = (old self).held()
-  claim (result is none) == is_clear_of(held, emblem, @min_distance)
-  claim if result is some(near) {
-    self == old self
-      and is_first_nearest(held, near.slot, emblem)
-      and near.distance == held[near.slot].body.cells_apart(emblem.body)
-      and clashes(held[near.slot], emblem, @min_distance)
-  } else {
-    @has_gained([emblem], old self)
-  }
+  claim (result is :joined) == is_clear_of(held, emblem, @min_distance)
+  claim (result is :already_held(_)) == held.has(emblem)
+  claim if result is :joined { @has_gained([emblem], old self) } else { identical(self, old self) }
 
   body = Packed.of(emblem.body)
-  prove every slot, other in held {
-    @packed_bodies[slot].is_sized_like(body)
-      and @packed_bodies[slot].bits_apart(body) == other.body.cells_apart(emblem.body)
-      and clashes(other, emblem, @min_distance)
-        == (other.body.cells_apart(emblem.body) < max(@min_distance, 1))
+  proof packed_bodies_tell_clashes(self, emblem, body)
+  if @lookup.position(body) is some(position) { return :already_held(position) }
+  if @packed_bodies.any(other => other.count_differences(body) < @min_distance) { return :too_near }
+  @add_member(emblem, body)
+  :joined
+}
+
+fn Roster.add_member(edit self, emblem: Emblem, take body: Packed) {
+  proved require emblem.template == @template and body.packs(emblem.body)
+  proved require is_clear_of(@held(), emblem, @min_distance)
+  claim @has_gained([emblem], old self)
+
+  @members.push(emblem)
+  @lookup.add(body)
+  @packed_bodies.push(body)
+}
+
+// Comparing packed bodies gives the same answers as comparing their emblems.
+proof fn packed_bodies_tell_clashes(roster: Roster, emblem: Emblem, body: Packed) {
+  require emblem.template == roster.template and body.packs(emblem.body)
+  claim every slot, other in roster.held() {
+    roster.packed_bodies[slot].is_sized_like(body)
+      and roster.packed_bodies[slot].bits_apart(body) == other.body.cells_apart(emblem.body)
+      and (roster.packed_bodies[slot] == body) == (other == emblem)
+      and clashes(other, emblem, roster.min_distance)
+        == (other.body.cells_apart(emblem.body) < max(roster.min_distance, 1))
   } by {
-    packed.packing_keeps_distance(@packed_bodies[slot], body, other.body, emblem.body)
+    packed.packing_keeps_distance(roster.packed_bodies[slot], body, other.body, emblem.body)
+    packed.only_equals_are_0_apart(roster.packed_bodies[slot], body)
     mask.only_equal_masks_are_0_apart(other.body, emblem.body)
   }
-
-  if nearest_below(max(@min_distance, 1), body, @packed_bodies) is some(near) { return near }
-  @members.push(emblem)
-  @packed_bodies.push(body)
-  none
 }
+
+data Near { slot: Size, distance: Int }
 
 // Finds the first of the others that's nearest to a body, if its distance is below the limit.
 fn nearest_below(limit: Int, body: Packed, others: [Packed]) -> Near? {
@@ -436,6 +468,8 @@ spec fn Roster.has_wasted_no_try(self) -> Bool {
 
 // Whether this call's last n tries were all refused.
 spec fn were_last_refused(n: Int) -> Bool {
-  offers = Roster.admit_unless_near.calls
-  n <= offers.size and every i in offers.size - n..offers.size { offers[i].result is some(some(_)) }
+  offers = Roster.offer.calls
+  n <= offers.size and every i in offers.size - n..offers.size {
+    offers[i].result is some(:already_held(_) | :too_near)
+  }
 }
