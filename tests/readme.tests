@@ -44,6 +44,23 @@ test "users get avatars until there's no room, across a save and a load" {
   expect new_avatar(edit loaded, 5) is none
 }
 
+const avatars = """
+  .a?????a.
+  ??#####??
+  ?#D###D#?
+  ???###???
+  .??aAa??.
+  .?#...#?.
+  """
+
+test "the example gives each of its first 1,000 users an avatar" {
+  var roster = Roster.start(Template.parse(avatars, [:left_right]), min_distance: 10)
+  for user_id in 1..=1000 {
+    _ = new_avatar(edit roster, user_id)
+    expect roster.members.size == user_id
+  }
+}
+
 test "the example of a smallest size has no speck" {
   template = Template.parse("?????\n".repeat(5))
   mother = template.grow(seed: 5, min_size: 8)
