@@ -89,11 +89,31 @@ A set is grown once. A `Roster` is a collection that changes, and stays easy to 
 
 Two emblems *clash* if they're equal, or differ in fewer than `min_distance` body cells. Reserved emblems may clash with each other.
 
-Begin with `var roster = Roster.start(template, min_distance: 10)`. This gives a new user an avatar, and saves and loads the roster:
+This gives each new user an avatar, and saves and loads the roster:
 
 ```stet
 import json { Json }
 import pixel/emblems { Cell, Emblem, Roster, Template }
+
+const avatars = """
+  .a?????a.
+  ??#####??
+  ?#D###D#?
+  ???###???
+  .??aAa??.
+  .?#...#?.
+  """
+
+fn main() {
+  template = Template.parse(avatars, [:left_right])
+  var roster = Roster.start(template, min_distance: 10)
+  for user_id in 1..=1000 {
+    if new_avatar(edit roster, user_id) is none { Console.print("no avatar for user {user_id}") }
+  }
+
+  loaded = load(template, save(roster))
+  Console.print("{loaded.members.size} users have an avatar")
+}
 
 // Returns none if no room was found. Each user has their own seed, which keeps this quick.
 fn new_avatar(edit roster: Roster, user_id: Int) -> Emblem? {
@@ -123,6 +143,9 @@ fn save_body(emblem: Emblem) -> SavedBody { emblem.body_cells().map(cell => (cel
 fn load_body(template: Template, body: SavedBody) -> Emblem {
   template.restore(body.map(((x, y)) => Cell { x, y }))
 }
+```
+```text
+1000 users have an avatar
 ```
 **Store each user's `body_cells`, and not their seed or position.** What a seed gives depends on what the roster held at the time, and positions move when a member leaves.
 
