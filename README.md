@@ -96,12 +96,17 @@ import json { Json }
 import pixel/emblems { Cell, Emblem, Roster, Template }
 
 const avatars = """
-  .a?????a.
-  ??#####??
-  ?#D###D#?
-  ???###???
-  .??aAa??.
-  .?#...#?.
+  .a.......a.
+  .aa?????aa.
+  ..?#####?..
+  ??#######??
+  ??#D###D#??
+  .?#d###d#?.
+  ??#######??
+  .??#ddd#??.
+  ..??###??..
+  .aaaaAaaaa.
+  ..aaaaaaa..
   """
 
 fn main() {
@@ -115,7 +120,7 @@ fn main() {
   Console.print("{loaded.members.size} users have an avatar")
 }
 
-// Returns none if no room was found. Each user has their own seed, which keeps this quick.
+// Returns none if this seed found no room. Each user has their own seed, which keeps this quick.
 fn new_avatar(edit roster: Roster, user_id: Int) -> Emblem? {
   roster.grow(count: 1, seed: user_id).first()
 }
@@ -147,6 +152,10 @@ fn load_body(template: Template, body: SavedBody) -> Emblem {
 ```text
 1000 users have an avatar
 ```
+**A small template holds few.** With the ids 1, 2 and so on, this one first turns a user away at 5,026. The smaller one at the top of this page took only 19 users at distance 10, and 232 at distance 5. So try yours with more users than you expect. For more room, draw more optional cells or lower the distance.
+
+**Getting none doesn't mean that the roster is full,** only that this seed found no room. That smaller template, at distance 10, gave none to users 19 to 21, and then gave user 22 an avatar.
+
 **Store each user's `body_cells`, and not their seed or position.** What a seed gives depends on what the roster held at the time, and positions move when a member leaves.
 
 | Call | What it does |
@@ -215,6 +224,7 @@ Two things limit those proofs:
 - A roster that holds nothing grows what `grow_set` does. A litter starts with what `breed` gives, and is the same whichever parent is first. Tries join in the order they're made.
 - Asking a roster again carries on, and one that's saved and loaded behaves the same. test/large_rosters.sh tries that with 3,000 and 4,000 members, and times a roster of 10,000 and the refusals of full ones.
 - Exactly when a roster's count of misses starts again, and so how many tries a call makes.
+- The two whole programs on this page print what's shown. test/readme.sh runs them.
 - What a `StartError` names, and the words of a roster's refusals.
 - With no solid cell, the area that's chosen is the largest. Specks are dropped and not bridged to, and a bridge goes the long way if that adds fewer cells.
 - The reason that an error gives, and the row or cell that it names, are true of the input.

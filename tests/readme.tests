@@ -3,7 +3,7 @@
 import emblems { Cell, Emblem, Roster, Template }
 import json { Json }
 
-// Returns none if no room was found. Each user has their own seed, which keeps this quick.
+// Returns none if this seed found no room. Each user has their own seed, which keeps this quick.
 fn new_avatar(edit roster: Roster, user_id: Int) -> Emblem? {
   roster.grow(count: 1, seed: user_id).first()
 }
@@ -45,12 +45,17 @@ test "users get avatars until there's no room, across a save and a load" {
 }
 
 const avatars = """
-  .a?????a.
-  ??#####??
-  ?#D###D#?
-  ???###???
-  .??aAa??.
-  .?#...#?.
+  .a.......a.
+  .aa?????aa.
+  ..?#####?..
+  ??#######??
+  ??#D###D#??
+  .?#d###d#?.
+  ??#######??
+  .??#ddd#??.
+  ..??###??..
+  .aaaaAaaaa.
+  ..aaaaaaa..
   """
 
 test "the example gives each of its first 1,000 users an avatar" {
@@ -59,6 +64,17 @@ test "the example gives each of its first 1,000 users an avatar" {
     _ = new_avatar(edit roster, user_id)
     expect roster.members.size == user_id
   }
+}
+
+fn users_turned_away(min_distance: Size, users: Size) -> List<Int> {
+  drawing = ".a?????a.\n??#####??\n?#D###D#?\n???###???\n.??aAa??.\n.?#...#?."
+  var roster = Roster.start(Template.parse(drawing, [:left_right]), min_distance)
+  List.filled_by(users, i => i + 1).filter(user_id => new_avatar(edit roster, user_id) is none)
+}
+
+test "the first template holds few, and may have room after it has turned a user away" {
+  expect users_turned_away(min_distance: 10, users: 25) == [19, 20, 21, 23, 24, 25]
+  expect users_turned_away(min_distance: 5, users: 234) == [233, 234]
 }
 
 test "the example of a smallest size has no speck" {
