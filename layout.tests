@@ -26,6 +26,18 @@ test "line endings and the order of symmetries make no difference" {
     == Layout.parse("#?\n??", [:left_right, :diagonal])
 }
 
+test "a byte order mark is ignored at the very start, even above blank lines" {
+  (end, blank_lines) = (each("\n", "\r\n"), each(0, 1, 2))
+  top = "\u{feff}{end.repeat(blank_lines)}###{end}"
+  expect Layout.parse("{top}#?#") == Layout.parse("###\n#?#")
+  expect Layout.parse("{top}#x#") fails :unknown_mark(Cell { x: 1, y: 1 })
+}
+
+test "a byte order mark may come just before the first row, but not before the second" {
+  expect Layout.parse("\n\u{feff}###\n#?#") == Layout.parse("###\n#?#")
+  expect Layout.parse("###\n\u{feff}#?#") fails :unknown_mark(Cell { x: 0, y: 1 })
+}
+
 test "a drawing that can't be read is refused" {
   expect Layout.parse("##\n#") fails :uneven_row(1)
   expect Layout.parse("##\n\n##") fails :uneven_row(1)
