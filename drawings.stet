@@ -9,7 +9,17 @@ const line_ends = ascii_set("\r\n")
 
 // The code points of each row.
 internal spec fn letters_of(drawing: Str) -> [List<Int>] {
-  drawing.trim_chars(line_ends).lines().map(line => utf8_chars(line))
+  seen_part(drawing).line_list().map(line => utf8_chars(line))
+}
+
+// A drawing runs from the first character that its author can see, to the end of its last row.
+internal spec fn seen_part(text: [u8]) -> [u8] {
+  claim result.size <= text.size
+  decreases text.size
+
+  if text.starts_with("\u{feff}") { return seen_part(text[3..]) }
+  if text.starts_with("\n") or text.starts_with("\r") { return seen_part(text[1..]) }
+  text.trim_end_chars(line_ends)
 }
 
 // A drawing is a rectangle of known letters, and a square if a symmetry needs one.
@@ -61,8 +71,8 @@ internal proof fn cells_fit_in_text(drawing: Str, width: Size) {
   require every row in letters_of(drawing) { row.size == width }
   claim width * letters_of(drawing).size <= drawing.size
 
-  text = drawing.trim_chars(line_ends)
-  lines = text.lines()
+  text = seen_part(drawing)
+  lines = text.line_list()
   prove every y in 0..lines.size { lines[y].size >= width } by { utf8_chars_size(lines[y]) }
 
   if lines.size > 0 { lines_fit_in_text(text, width) }

@@ -38,6 +38,26 @@ test "a byte order mark may come just before the first row, but not before the s
   expect Layout.parse("###\n\u{feff}#?#") fails :unknown_mark(Cell { x: 0, y: 1 })
 }
 
+table Unseen      | spelling: Str {
+  line_feed       | "\n"
+  cr_lf           | "\r\n"
+  carriage_return | "\r"
+  byte_order_mark | "\u{feff}"
+}
+
+// The layout that a drawing gives, or else the reason that it's refused.
+fn outcome_of(drawing: Str) -> (Layout?, TemplateError?) {
+  layout = Layout.parse(drawing) catch e { return (none, e) }
+  (layout, none)
+}
+
+test "nothing unseen above the first row changes a template or a refusal" (above: List<Unseen>) {
+  padding = above.map(unseen => unseen.spelling).join("")
+  for drawing in ["###\n#?#", "#\r\n?\r\n", "x", "##\n#x", "##\n#", "#\n\n#", "#.#", ""] {
+    expect outcome_of(padding + drawing) == outcome_of(drawing)
+  }
+}
+
 test "a drawing that can't be read is refused" {
   expect Layout.parse("##\n#") fails :uneven_row(1)
   expect Layout.parse("##\n\n##") fails :uneven_row(1)
