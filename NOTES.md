@@ -35,7 +35,7 @@ None.
 - The marks are about the body, so the outline may lie on a cell that's marked empty.
 - An optional cell is solid if a symmetry pairs it with a solid cell, and empty if with an empty one. A solid cell that's paired with an empty one is refused.
 - Symmetry applies to the body's shape. Colors stay where they were drawn, so a `D` on one side of a mirror gives one eye, and shading follows the light.
-- Blank lines around a drawing are ignored. A space isn't a mark, and is refused.
+- A space isn't a mark, and is refused. So is a byte order mark, once the first row has begun.
 - A speck is a piece that isn't joined to the body. A hole stays, and is outlined.
 - Optional cells that can't be joined to the solid ones are never used. With no solid cell, only the largest connected area that has the symmetries is used, or the first in reading order on a tie. `parse` accepts such a drawing without a word, and `restore` refuses a body from any other area.
 - Cells are added to join solid or shared cells, even at a fill of 0. Each takes a cheapest route to the first of them in reading order, so together the bridges may add several times the fewest cells that would do.

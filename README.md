@@ -47,6 +47,8 @@ demo/main.stet shows how to color the roles. `stet run demo/main.stet > sheet.sv
 
 `.` is empty. Draw the whole shape, and not just half. Solid cells needn't touch, as long as optional cells can join them. A template uses just one connected area: the one with its solid cells, or with none, the largest that has the symmetries.
 
+Lines may end in LF or CR LF. Blank lines around the drawing are ignored, and so is a byte order mark anywhere before its first row. **An error counts rows from the drawing's first row,** and not from any blank lines above it, so row 2 needn't be line 2 of your file.
+
 List any of the symmetries `:left_right`, `:top_bottom` and `:half_turn`, and for a square also `:quarter_turn`, `:diagonal` and `:antidiagonal`. A quarter turn alone makes pinwheels, and some look like swastikas, so add a mirror if nobody will review the results.
 
 ## Calls
@@ -188,7 +190,7 @@ Every call on a full roster pays that again, so choose a template with room to s
 Given numbers in their ranges, no call panics, and every call ends, as long as memory lasts. A large `count` or `patience` can still take very long.
 
 **Templates and emblems**
-- `parse` accepts a drawing exactly when it's well formed and some body obeys it. Well formed means a rectangle of known marks, or a square if a symmetry needs one.
+- `parse` accepts a drawing exactly when it's well formed and some body obeys it. Well formed means a rectangle of known marks, or a square if a symmetry needs one, leaving out the blank lines around it and any byte order mark before its first row.
 - Every body, whether grown, bred or restored, is one connected piece. It has each requested symmetry, every cell drawn as `#`, `A` or `D`, and none drawn as `.`.
 - Each symmetry is the mirror or turn that its name says, on a grid of any size.
 - A template has just the requested symmetries, and allows every body that obeys its drawing. If no cell is solid, it allows only those in one connected area.

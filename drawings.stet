@@ -73,9 +73,16 @@ internal proof fn cells_fit_in_text(drawing: Str, width: Size) {
 
   text = seen_part(drawing)
   lines = text.line_list()
-  prove every y in 0..lines.size { lines[y].size >= width } by { utf8_chars_size(lines[y]) }
+  prove every y in 0..lines.size { lines[y].size >= width } by { chars_fit_in_bytes(lines[y]) }
 
   if lines.size > 0 { lines_fit_in_text(text, width) }
+}
+
+proof fn chars_fit_in_bytes(text: [u8]) {
+  claim utf8_chars(text).size <= text.size
+  decreases text.size
+
+  if text.size > 0 and utf8_whole(text, 0) { chars_fit_in_bytes(text[utf8_width(text[0])..]) }
 }
 
 proof fn lines_fit_in_text(text: [u8], width: Size) {

@@ -2,7 +2,7 @@
 
 import ./areas { is_body_between, largest_body }
 import ./drawings {
-  cells_fit_in_text, has_solid, is_drawn, is_legible, is_well_formed, letters_of, obeys,
+  cells_fit_in_text, has_solid, is_drawn, is_legible, is_well_formed, letters_of, obeys, seen_part,
 }
 import ./mask { Cell, Mask, same_cells_are_equal }
 import ./pieces { is_never_blank, is_one_piece, lists, piece_at, stays_in_piece }
@@ -247,7 +247,7 @@ fn read_marks(drawing: Str) -> List<List<Mark>> fails TemplateError {
   claim if succeeds { spells(letters_of(drawing), result) }
 
   var rows = List<List<Mark>>()
-  for y, line in drawing.trim_chars(line_breaks).lines() {
+  for y, line in rows_of(drawing) {
     invariant spells(letters_of(drawing)[..y], rows)
 
     var row = List<Mark>()
@@ -262,6 +262,22 @@ fn read_marks(drawing: Str) -> List<List<Mark>> fails TemplateError {
   }
 
   rows
+}
+
+// Leaves out the blank lines around a drawing, and any byte order mark above its first row.
+fn rows_of(drawing: Str) -> List<Str> {
+  claim result == seen_part(drawing).line_list()
+
+  var rest = drawing
+  while (rest.strip_prefix("\u{feff}") else rest.strip_prefix("\n") else rest.strip_prefix("\r"))
+      is some(after) {
+    decreases rest.size
+    invariant seen_part(rest) == seen_part(drawing)
+
+    rest = after
+  }
+
+  rest.trim_end_chars(line_breaks).lines()
 }
 
 const line_breaks = ascii_set("\r\n")
