@@ -64,6 +64,8 @@ List any of the symmetries `:left_right`, `:top_bottom` and `:half_turn`, and fo
 
 `fill` and `mutation` are a `Percent`, from 0 to 100. `patience` is a `Tries`, of 1 or more, and `count`, `min_distance` and `min_size` are a `Size`, which can't be negative. **Passing a number outside its range panics,** so check one from outside first, as in `emblems.Percent.of(n) else fail …`.
 
+**A set can hold the same shape twice, in different places.** Cells are compared where they lie, so a moved copy counts as different: `##.##` over `#####` is 10 cells from itself one row up. From 5 by 5 optional cells, mirrored left to right with a `min_size` of 8, a shape repeats in 6 of 100 sets of 8 at distance 10, and in 59 of 100 sets of 30 at distance 5. It can't happen if the template has a solid cell on each of its four edges.
+
 The roles are `background`, `outline`, `main`, `main_light`, `main_shadow`, `accent`, `accent_light`, `accent_shadow` and `detail`.
 
 Growing and painting a 16 by 16 emblem takes about 20 µs. A set compares every pair, so 1,000 members take about 30 ms, and 10,000 take 2 s.
@@ -89,7 +91,7 @@ The size belongs to the one call, so pass it again for each generation, and when
 ## Rosters
 A set is grown once. A `Roster` is a collection that changes, and stays easy to tell apart. It has `members`, in the order they joined, and `reserved` emblems, such as old avatars, which members keep clear of. Its `template` and `min_distance` are fixed. You can read those four fields, and only its calls change the lists.
 
-Two emblems *clash* if they're equal, or differ in fewer than `min_distance` body cells. Reserved emblems may clash with each other.
+Two emblems *clash* if they're equal, or differ in fewer than `min_distance` body cells. Reserved emblems may clash with each other. As in a set, cells are compared where they lie, so **a moved copy counts as different,** and two members may have the same shape.
 
 This gives each new user an avatar, and saves and loads the roster:
 

@@ -1,4 +1,4 @@
-// Runs copies of the README's examples of a roster and a smallest size.
+// Runs copies of the README's examples, and checks the figures in its warnings.
 
 import emblems { Cell, Emblem, Roster, Template }
 import json { Json }
@@ -85,4 +85,32 @@ test "the example of a smallest size has no speck" {
   team = template.grow_set(count: 8, min_distance: 5, seed: 1, min_size: 8)
   expect mother.body_cells().size == 8 and template.grow(seed: 5).body_cells().size == 3
   expect team.size == 8 and (team + [father, child]).all(emblem => emblem.body_cells().size >= 8)
+}
+
+// A body's cells, moved up against the top and the left.
+fn shape_of(emblem: Emblem) -> List<Cell> {
+  cells = emblem.body_cells()
+  left = cells.map(cell => cell.x).min() else panic("a body is never blank")
+  cells.map(cell => Cell { x: cell.x - left, y: cell.y - cells[0].y })
+}
+
+fn mirrored_squares() -> Template { Template.parse("?????\n".repeat(5), [:left_right]) }
+
+// Returns ##.## in this row, over #####.
+fn castle(y: Int) -> List<Cell> {
+  [0, 1, 3, 4].map(x => Cell { x, y }) + List.filled_by(5, x => Cell { x, y: y + 1 })
+}
+
+test "a moved copy counts as different, in a set and in a roster" {
+  set = mirrored_squares().grow_set(8, min_distance: 10, seed: 17, min_size: 8)
+  expect set.size == 8 and set[0].body_cells() == castle(3) and set[1].body_cells() == castle(2)
+  expect set[0].distance(set[1]) == 10
+  expect Roster.start(mirrored_squares(), 10, members: set).members == set
+}
+
+test "sets repeat a shape as often as the README says" {
+  (count, min_distance, repeating) = each((8, 10, 6), (30, 5, 59))
+  sets =
+    List.filled_by(100, i => mirrored_squares().grow_set(count, min_distance, i + 1, min_size: 8))
+  expect sets.count(set => Set.of(set.map(shape_of)).size < set.size) == repeating
 }
