@@ -42,7 +42,8 @@ None.
 - Only a seed's low 64 bits count.
 - Asking for a larger set, or giving it more patience, keeps the earlier members in order.
 - A try that a roster already holds, as a member or reserved, uses up no patience the first time that a call meets it: the count of misses starts again. A call may therefore try for longer than `patience` says, but never for less.
-- A child is the same whichever parent is first. Shared cells are never lost, so a line that's bred only within itself slowly fills out by mutation.
+- A child is the same whichever parent is first.
+- A line that's bred only within itself may first dwindle to specks, unless it has a smallest size, since only shared cells are sure to be kept. With any mutation it fills its template in the end, and with none its members become alike.
 - Two templates are the same if they have the same marks and list the same symmetries, in any order.
 - An error's message counts rows, columns and positions in a list from 1, and its data counts from 0.
 - A clash's message names the nearest emblem by its list and position, and then shows its picture.

@@ -88,6 +88,13 @@ A body that's large enough stays exactly the same. One that's too small keeps it
 
 The size belongs to the one call, so pass it again for each generation, and when you ask a roster to carry on. `restore`, `start` and `admit` accept a body of any size.
 
+## Breeding for many generations
+**A herd that's bred only within itself can dwindle to specks, and in the end all its members look the same.** These figures are for a herd of 30, from 7 by 7 optional cells.
+- **It dwindles** when parents share few cells. A child gets about half of the rest, and loses those that aren't joined to its body. The herd fell from 13 cells each to under 3 by generation 10, and was still there at 100. A `min_size` stops that.
+- **It fills out,** since mutation adds cells, and one that both parents have is never lost. By generation 1,000, all were the full square. With a `min_size` of 8 they were by 300. At that size, a `mutation` of 1 only delayed it, and at 0 they all became one body of 10 cells.
+
+**What helps is a `min_size` and fresh blood together.** In each generation, replace a member with one that's newly grown from an unused seed. With one of the 30 replaced and a `min_size` of 8, all 30 were still different at generation 1,000, and had 13 cells on average. Fresh blood alone didn't stop the dwindling.
+
 ## Rosters
 A set is grown once. A `Roster` is a collection that changes, and stays easy to tell apart. It has `members`, in the order they joined, and `reserved` emblems, such as old avatars, which members keep clear of. Its `template` and `min_distance` are fixed. You can read those four fields, and only its calls change the lists.
 
@@ -228,7 +235,7 @@ Two things limit those proofs:
 - A roster that holds nothing grows what `grow_set` does. A litter starts with what `breed` gives, and is the same whichever parent is first. Tries join in the order they're made.
 - Asking a roster again carries on, and one that's saved and loaded behaves the same. test/large_rosters.sh tries that with 3,000 and 4,000 members, and times a roster of 10,000 and the refusals of full ones.
 - Exactly when a roster's count of misses starts again, and so how many tries a call makes.
-- The two whole programs on this page print what's shown. test/readme.sh runs them.
+- The two whole programs on this page print what's shown, which test/readme.sh checks. tests/readme.tests repeats the main trials of small templates, repeated shapes and herds.
 - What a `StartError` names, and the words of a roster's refusals.
 - With no solid cell, the area that's chosen is the largest. Specks are dropped and not bridged to, and a bridge goes the long way if that adds fewer cells.
 - The reason that an error gives, and the row or cell that it names, are true of the input.

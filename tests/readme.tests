@@ -114,3 +114,38 @@ test "sets repeat a shape as often as the README says" {
     List.filled_by(100, i => mirrored_squares().grow_set(count, min_distance, i + 1, min_size: 8))
   expect sets.count(set => Set.of(set.map(shape_of)).size < set.size) == repeating
 }
+
+// Breeds 30 emblems among themselves. With fresh blood, one is replaced in each generation.
+fn herd_after(generations: Size, min_size: Size, has_fresh_blood: Bool = false) -> List<Emblem> {
+  template = Template.parse("???????\n".repeat(7))
+  var herd = List.filled_by(30, i => template.grow(i + 1, min_size: min_size))
+  for generation in 0..generations {
+    herd = List.filled_by(30, i => {
+      mate = herd[(i + 1 + generation % 29) % 30]
+      herd[i].breed(mate, seed: 30 * generation + i, min_size: min_size)
+    })
+
+    if has_fresh_blood { herd[0] = template.grow(31 + generation, min_size: min_size) }
+  }
+
+  herd
+}
+
+fn mean_size(herd: [Emblem]) -> Int { herd.sum(emblem => emblem.body_cells().size) / herd.size }
+
+test "a closed herd dwindles to specks, and later fills its template" {
+  expect mean_size(herd_after(0, min_size: 0)) == 13
+  expect mean_size(herd_after(each(10, 100), min_size: 0)) < 3
+  expect mean_size(herd_after(1000, min_size: 0)) == 49
+}
+
+test "a smallest size stops the dwindling, but not the filling" {
+  expect herd_after(10, min_size: 8).all(emblem => emblem.body_cells().size >= 8)
+  expect mean_size(herd_after(300, min_size: 8)) == 49
+}
+
+test "a smallest size and fresh blood keep a herd varied, and neither is enough alone" {
+  herd = herd_after(1000, min_size: 8, has_fresh_blood: true)
+  expect mean_size(herd) == 13 and Set.of(herd.map(emblem => emblem.body_cells())).size == 30
+  expect mean_size(herd_after(100, min_size: 0, has_fresh_blood: true)) < 4
+}
