@@ -237,6 +237,12 @@ test "an emblem is lit from where its caller says" {
   expect top_rows == [".+++.", ".++#.", ".#++.", ".###."]
 }
 
+test "a mirror applies to the shape, and not to the colors" (seed: i128, fill: Percent) {
+  emblem = Template.parse("D#?", [:left_right]).grow(seed, fill)
+  expect emblem.body_cells().size == 3
+  expect emblem.roles(:flat)[1] == [:outline, :detail, :main, :main, :outline]
+}
+
 test "every generation keeps what its parents share, and obeys the drawing" {
   (mutation, min_size) = (each(0, 10, 100), each(0, 12))
   for seed, drawing in sample_drawings(200) {
@@ -556,6 +562,21 @@ test "a refused drawing is told of a fault that it has, and where" {
       continue
     }
   }
+}
+
+fn message_of<T, E: Shown>(call: fn() -> T fails E) -> Text? {
+  _ = call() catch e { return "{e}" }
+  none
+}
+
+test "a refused drawing, body or mate is told why in words" {
+  (plain, accented) = (Template.parse("#?"), Template.parse("#a"))
+  expect message_of(() => Template.parse("#.#"))
+    == "no connected body fits this template and its symmetries"
+  expect message_of(() => plain.restore([Cell { x: 1, y: 0 }]))
+    == "the cells aren't one piece that obeys the template and its symmetries, in the area it uses"
+  expect message_of(() => plain.grow(1).breed(accented.grow(1), seed: 1))
+    == "the emblems come from different templates"
 }
 
 test "a cell that's off the grid is refused" {

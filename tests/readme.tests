@@ -149,3 +149,18 @@ test "a smallest size and fresh blood keep a herd varied, and neither is enough 
   expect mean_size(herd) == 13 and Set.of(herd.map(emblem => emblem.body_cells())).size == 30
   expect mean_size(herd_after(100, min_size: 0, has_fresh_blood: true)) < 4
 }
+
+test "with no solid cell, a symmetric body is bridged to its own image" {
+  drawing = "?????????\n".repeat(9)
+  (turned, plain) = (Template.parse(drawing, [:half_turn]), Template.parse(drawing))
+  bodies = List.filled_by(1000, i => turned.grow(i + 1, fill: 0).body_cells())
+  expect Set.of(bodies).size == 25 and bodies.map(cells => cells.size).max() == 32
+  for seed in 1..=1000 { expect plain.grow(seed, fill: 0).body_cells().size == 1 }
+}
+
+test "with no solid cell, a low fill favors the top" {
+  template = Template.parse("????????\n".repeat(8))
+  bodies = List.filled_by(1000, i => template.grow(i + 1, fill: 10, min_size: 8).body_cells())
+  expect bodies.count(cells => cells.all(cell => cell.y < 4)) == 509
+  expect bodies.count(cells => cells.all(cell => cell.y >= 4)) == 157
+}

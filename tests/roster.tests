@@ -200,6 +200,14 @@ test "retiring members doesn't stall their seed" {
   expect roster.grow(3, seed: 1, patience: 1) == creatures().grow_set(8, 1, seed: 1)[5..]
 }
 
+test "growing passes over what's reserved twice or retired, and a refusal names the first" {
+  var roster = bar_roster(0, reserved: [1, 1], members: [2])
+  expect roster.retire(bar(2))
+  expect lengths(roster.grow(9, seed: 1)) == [5, 3, 4]
+  expect try_admit(edit roster, bar(1)) == with_reserved(1, distance: 0, position: 0)
+  expect try_admit(edit roster, bar(2)) == with_reserved(2, distance: 0, position: 2)
+}
+
 test "growing ends, even with the largest numbers" {
   var roster = bar_roster(1 << 56)
   expect roster.grow(0, seed: 1).is_empty()

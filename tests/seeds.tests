@@ -2,7 +2,7 @@
 // one of these tests fails, mend the code and leave the pin.
 
 import codec
-import emblems { Cell, Emblem, Symmetry, Template }
+import emblems { Cell, Emblem, Roster, Symmetry, Template }
 import sha256
 
 const dotted = "?????\n?#???\n??#??\n?????\n?????"
@@ -130,4 +130,20 @@ fn topped_up_fingerprint(drawing: Str) -> Text {
 test topped_up_fingerprint {
   blank  => "524d40d2950f5d25"
   dotted => "94cc4121ce091a50"
+}
+
+test "a seed still gives the same litter" {
+  template = Template.parse("?????\n#####\n?????")
+  (top, bottom) = (template.restore(rows_from(0)), template.restore(rows_from(1)))
+  var roster = Roster.start(template, min_distance: 3)
+  expect roster.breed_litter(top, bottom, 4, seed: 7).map(shape)
+    == ["...#./#####/...#.", "#.#../#####/.#..#", "###.#/#####/#..#.", ".##../#####/.####"]
+}
+
+fn rows_from(top: Int) -> List<Cell> { List.filled_by(10, i => Cell { x: i % 5, y: top + i / 5 }) }
+
+test "a symmetry still passes a smallest size for the same share of seeds" {
+  template = Template.parse("???\n?#?\n???", [:left_right])
+  sizes = List.filled_by(100, i => template.grow(i + 1, fill: 0, min_size: 2).body_cells().size)
+  expect sizes.count(size => size == 3) == 52 and sizes.count(size => size == 2) == 48
 }
