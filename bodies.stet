@@ -47,16 +47,7 @@ internal fn breed(
 ) -> Mask {
   proved require layout.allows(mother) and layout.allows(father)
   claim layout.allows(result)
-  claim every cell: Cell {
-    if mother.has(cell) and father.has(cell) { result.has(cell) }
-  }
-
-  claim if mutation == 0 {
-    every cell: Cell {
-      if result.has(cell) { mother.has(cell) or father.has(cell) }
-    }
-  }
-
+  claim is_child(result, mother, father, mutation)
   claim is_topped_up_child(result, min_size, layout, mother, father, mutation)
 
   // The cells that come first in a top-up are just the parents'.
@@ -92,6 +83,14 @@ internal fn breed(
   top_up(edit body, min_size, inherited, limit, layout.symmetries, rng)
   proof only_all_of_a_piece_is_whole(body, layout.fullest)
   body
+}
+
+// A child keeps every cell that both parents share. Without mutation, it has none that neither has.
+internal spec fn is_child(body: Mask, mother: Mask, father: Mask, mutation: Int) -> Bool {
+  every cell: Cell {
+    (if mother.has(cell) and father.has(cell) { body.has(cell) })
+      and (if mutation == 0 and body.has(cell) { mother.has(cell) or father.has(cell) })
+  }
 }
 
 // Whether a body is as large as was asked, or else as large as any body of its layout.

@@ -9,7 +9,7 @@ must terminate
 
 import random
 
-import ./bodies { is_topped_up, is_topped_up_child }
+import ./bodies { is_child, is_topped_up, is_topped_up_child }
 import ./drawings { has_solid, is_well_formed, letters_of, obeys }
 import ./layout as layouts
 import ./layout { Layout }
@@ -130,21 +130,7 @@ pub fn Emblem.breed(
 ) -> Emblem fails DifferentTemplates {
   claim fails == (@template != other.template)
   claim if succeeds { result.template == @template }
-
-  // A child keeps every body cell that both parents share.
-  claim if succeeds {
-    every cell: Cell {
-      if @body.has(cell) and other.body.has(cell) { result.body.has(cell) }
-    }
-  }
-
-  // Without mutation, it has no cell that neither parent has.
-  claim if succeeds and mutation == 0 {
-    every cell: Cell {
-      if result.body.has(cell) { @body.has(cell) or other.body.has(cell) }
-    }
-  }
-
+  claim if succeeds { is_child(result.body, @body, other.body, mutation) }
   claim if succeeds {
     is_topped_up_child(result.body, min_size, @template.layout.value, @body, other.body, mutation)
   }

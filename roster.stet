@@ -435,14 +435,6 @@ spec fn Roster.has_rules_of(self, other: Roster) -> Bool {
   @template == other.template and @min_distance == other.min_distance
 }
 
-// A child keeps every cell that both parents share. Without mutation, it has none that neither has.
-spec fn is_child(body: Mask, mother: Mask, father: Mask, mutation: Int) -> Bool {
-  every cell: Cell {
-    (if mother.has(cell) and father.has(cell) { body.has(cell) })
-      and (if mutation == 0 and body.has(cell) { mother.has(cell) or father.has(cell) })
-  }
-}
-
 spec fn Origin.suits(self, template: Template) -> Bool {
   match self {
     :grown(_, _) => true
