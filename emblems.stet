@@ -10,6 +10,7 @@ must terminate
 import random
 
 import ./bodies { is_child, is_topped_up, is_topped_up_child }
+import ./clashes { are_clear, clashes, clear_distance, distance_tells_clashes, is_clear_of }
 import ./drawings { has_solid, is_well_formed, letters_of, obeys }
 import ./layout as layouts
 import ./layout { Layout }
@@ -159,37 +160,38 @@ pub fn Template.grow_set(
   claim min(count, 1) <= result.size <= count
   claim every member in result { member.template == self }
   claim every member in result { is_topped_up(member.body, min_size, @layout.value) }
-
-  // Any two members differ in the requested number of cells, and are never the same.
-  claim every j in 0..result.size {
-    every i in 0..j {
-      result[i].body.cells_apart(result[j].body) >= max(min_distance, 1)
-    }
-  }
+  claim are_clear(bodies_of(result), [], min_distance)
 
   // Every try is grown with the requested numbers, and each one that's far enough away is kept.
   claim before bodies.grow(_, chance, size, _) { chance == fill and size == min_size }
-  claim result.map(member => member.body) == sifted(tries(), max(min_distance, 1))
+  claim bodies_of(result) == sifted(tries(), min_distance)
 
   // A set is short only if its last patience tries all missed, and no try is made after those.
-  claim result.size == count or misses_at_end(tries(), max(min_distance, 1)) == patience
-  claim before bodies.grow { misses_at_end(tries(), max(min_distance, 1)) < patience }
+  claim result.size == count or misses_at_end(tries(), min_distance) == patience
+  claim before bodies.grow { misses_at_end(tries(), min_distance) < patience }
 
-  least = max(min_distance, 1)
+  least = clear_distance(min_distance)
   var rng = random.stream(seed, growing_stream), members = List<Emblem>(), misses = 0
   while members.size < count and misses < patience {
     decreases (count - members.size, patience - misses)
     invariant every member in members { member.template == self }
     invariant every member in members { is_topped_up(member.body, min_size, @layout.value) }
-    invariant members.map(member => member.body) == sifted(tries(), least)
-    invariant misses == misses_at_end(tries(), least) and misses <= patience
+    invariant bodies_of(members) == sifted(tries(), min_distance)
+    invariant misses == misses_at_end(tries(), min_distance) and misses <= patience
 
     spec earlier = tries()
     body = bodies.grow(@layout.value, fill, min_size, edit rng)
     prove tries() == earlier + [body]
-    proof one_more_try(earlier, body, least)
-    prove is_far_from(sifted(earlier, least), body, least)
-      == every member in members { member.body.cells_apart(body) >= least }
+    proof one_more_try(earlier, body, min_distance)
+    prove is_clear_of(sifted(earlier, min_distance), body, min_distance)
+        == every member in members { member.body.cells_apart(body) >= least } by {
+      prove every member in members {
+        clashes(member.body, body, min_distance) == (member.body.cells_apart(body) < least)
+      } by {
+        distance_tells_clashes(member.body, body, min_distance)
+      }
+    }
+
     if members.all(member => member.body.count_differences(body, enough: least) >= least) {
       members.push(Emblem { body, template: self })
       misses = 0
@@ -201,38 +203,37 @@ pub fn Template.grow_set(
   members
 }
 
+spec fn bodies_of(list: [Emblem]) -> [Mask] { list.map(emblem => emblem.body) }
+
 // The bodies that have been grown so far in this call.
 spec fn tries() -> [Mask] { bodies.grow.calls.filter_map(call => call.result) }
 
 // The tries that are far enough from all that were kept before them.
-spec fn sifted(tried: [Mask], least: Int) -> [Mask] {
+spec fn sifted(tried: [Mask], min_distance: Int) -> [Mask] {
   latest = tried.last() else return []
-  kept = sifted(tried[..tried.size - 1], least)
-  if is_far_from(kept, latest, least) { kept + [latest] } else { kept }
+  kept = sifted(tried[..tried.size - 1], min_distance)
+  if is_clear_of(kept, latest, min_distance) { kept + [latest] } else { kept }
 }
 
 // How many tries have been made since one was kept.
-spec fn misses_at_end(tried: [Mask], least: Int) -> Int {
+spec fn misses_at_end(tried: [Mask], min_distance: Int) -> Int {
   latest = tried.last() else return 0
   earlier = tried[..tried.size - 1]
-  if is_far_from(sifted(earlier, least), latest, least) {
+  if is_clear_of(sifted(earlier, min_distance), latest, min_distance) {
     0
   } else {
-    misses_at_end(earlier, least) + 1
+    misses_at_end(earlier, min_distance) + 1
   }
 }
 
-spec fn is_far_from(kept: [Mask], body: Mask, least: Int) -> Bool {
-  every other in kept { other.cells_apart(body) >= least }
-}
-
-proof fn one_more_try(tried: [Mask], body: Mask, least: Int) {
-  spec kept = sifted(tried, least)
-  claim if is_far_from(kept, body, least) {
-    sifted(tried + [body], least) == kept + [body] and misses_at_end(tried + [body], least) == 0
+proof fn one_more_try(tried: [Mask], body: Mask, min_distance: Int) {
+  spec kept = sifted(tried, min_distance)
+  claim if is_clear_of(kept, body, min_distance) {
+    sifted(tried + [body], min_distance) == kept + [body]
+      and misses_at_end(tried + [body], min_distance) == 0
   } else {
-    sifted(tried + [body], least) == kept
-      and misses_at_end(tried + [body], least) == misses_at_end(tried, least) + 1
+    sifted(tried + [body], min_distance) == kept
+      and misses_at_end(tried + [body], min_distance) == misses_at_end(tried, min_distance) + 1
   }
 }
 

@@ -17,7 +17,7 @@ pub type Roster {
   lookup: Set<Packed>,
 }
   // No member ever clashes with another member or with a reserved emblem.
-  claim are_clear(@members, @reserved, @min_distance)
+  claim are_clear(bodies_of(@members), bodies_of(@reserved), @min_distance)
   claim are_of(@template, @reserved) and are_of(@template, @members)
   claim @packed_bodies.size == @reserved.size + @members.size
   claim every slot, body in @packed_bodies { body.packs((@reserved + @members)[slot].body) }
@@ -63,7 +63,7 @@ pub fn Roster.start(
   claim succeeds
     == (are_of(template, reserved)
       and are_of(template, members)
-      and are_clear(members, reserved, min_distance))
+      and are_clear(bodies_of(members), bodies_of(reserved), min_distance))
   claim if succeeds {
     result.template == template
       and result.min_distance == min_distance
@@ -105,7 +105,8 @@ pub proof fn starting_again_gives_the_same_roster(roster: Roster) {
 pub fn Roster.admit(edit self, emblem: Emblem) fails DifferentTemplates | Clash {
   spec held = (old self).held()
   claim (fails DifferentTemplates) == (emblem.template != @template)
-  claim succeeds == (emblem.template == @template and is_clear_of(held, emblem, @min_distance))
+  claim succeeds
+    == (emblem.template == @template and is_clear_of(bodies_of(held), emblem.body, @min_distance))
   claim if succeeds { @has_gained([emblem], old self) } else { self == old self }
 
   // A refusal names the nearest emblem. On a tie, reserved comes first, and then the earlier one.
@@ -115,13 +116,17 @@ pub fn Roster.admit(edit self, emblem: Emblem) fails DifferentTemplates | Clash 
       and is_reserved == (slot < @reserved.size)
       and nearest == held[slot]
       and distance == nearest.body.cells_apart(emblem.body)
-      and clashes(nearest, emblem, @min_distance)
+      and clashes(nearest.body, emblem.body, @min_distance)
   }
 
   if emblem.template != @template { fail DifferentTemplates {} }
   body = Packed.of(emblem.body)
   proof packed_bodies_tell_clashes(self, emblem, body)
-  Near { slot, distance } = nearest_below(max(@min_distance, 1), body, @packed_bodies) else {
+  Near { slot, distance } = nearest_below(
+    clear_distance(@min_distance),
+    body,
+    @packed_bodies,
+  ) else {
     @add_member(emblem, body)
     return
   }
@@ -167,7 +172,7 @@ pub fn Roster.retire(edit self, take emblem: Emblem) -> Bool fails DifferentTemp
   }
 
   if not @remove(emblem) { return false }
-  prove every member in @members { not clashes(emblem, member, @min_distance) } by {
+  prove every member in @members { not clashes(emblem.body, member.body, @min_distance) } by {
     mask.distance_is_symmetric(emblem.body, member.body)
   }
 
@@ -317,21 +322,22 @@ type Outcome = joined | already_held(position: Int) | too_near
 fn Roster.offer(edit self, emblem: Emblem) -> Outcome {
   proved require emblem.template == @template
   spec held = (old self).held()
-  claim (result is :joined) == is_clear_of(held, emblem, @min_distance)
+  claim (result is :joined) == is_clear_of(bodies_of(held), emblem.body, @min_distance)
   claim (result is :already_held(_)) == held.has(emblem)
   claim if result is :joined { @has_gained([emblem], old self) } else { identical(self, old self) }
 
   body = Packed.of(emblem.body)
   proof packed_bodies_tell_clashes(self, emblem, body)
   if @lookup.position(body) is some(position) { return :already_held(position) }
-  if @packed_bodies.any(other => other.count_differences(body) < @min_distance) { return :too_near }
+  least = clear_distance(@min_distance)
+  if @packed_bodies.any(other => other.count_differences(body) < least) { return :too_near }
   @add_member(emblem, body)
   :joined
 }
 
 fn Roster.add_member(edit self, emblem: Emblem, take body: Packed) {
   proved require emblem.template == @template and body.packs(emblem.body)
-  proved require is_clear_of(@held(), emblem, @min_distance)
+  proved require is_clear_of(bodies_of(@held()), emblem.body, @min_distance)
   claim @has_gained([emblem], old self)
 
   @members.push(emblem)
@@ -346,8 +352,8 @@ proof fn packed_bodies_tell_clashes(roster: Roster, emblem: Emblem, body: Packed
     roster.packed_bodies[slot].is_sized_like(body)
       and roster.packed_bodies[slot].bits_apart(body) == other.body.cells_apart(emblem.body)
       and (roster.packed_bodies[slot] == body) == (other == emblem)
-      and clashes(other, emblem, roster.min_distance)
-        == (other.body.cells_apart(emblem.body) < max(roster.min_distance, 1))
+      and clashes(other.body, emblem.body, roster.min_distance)
+        == (other.body.cells_apart(emblem.body) < clear_distance(roster.min_distance))
   } by {
     packed.packing_keeps_distance(roster.packed_bodies[slot], body, other.body, emblem.body)
     packed.only_equals_are_0_apart(roster.packed_bodies[slot], body)
@@ -381,22 +387,6 @@ fn nearest_below(limit: Int, body: Packed, others: [Packed]) -> Near? {
   }
 
   if nearest.distance < limit { nearest } else { none }
-}
-
-spec fn clashes(a: Emblem, b: Emblem, min_distance: Int) -> Bool {
-  a == b or a.body.cells_apart(b.body) < min_distance
-}
-
-spec fn is_clear_of(others: [Emblem], emblem: Emblem, min_distance: Int) -> Bool {
-  every other in others { not clashes(other, emblem, min_distance) }
-}
-
-// Whether no member clashes with a reserved emblem, or with an earlier member.
-spec fn are_clear(members: [Emblem], reserved: [Emblem], min_distance: Int) -> Bool {
-  every j, member in members {
-    is_clear_of(reserved, member, min_distance)
-      and every i in 0..j { not clashes(members[i], member, min_distance) }
-  }
 }
 
 spec fn are_of(template: Template, list: [Emblem]) -> Bool {
@@ -454,7 +444,7 @@ spec fn Origin.could_give(self, emblem: Emblem) -> Bool {
 // Whether each of this call's tries is now held, or is too close to an emblem that is.
 spec fn Roster.has_wasted_no_try(self) -> Bool {
   every call in Origin.next_try.calls {
-    call.result is some(tried) and not is_clear_of(@held(), tried, @min_distance)
+    call.result is some(tried) and not is_clear_of(bodies_of(@held()), tried.body, @min_distance)
   }
 }
 
