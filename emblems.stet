@@ -12,6 +12,7 @@ import random
 import ./bodies { is_child, is_topped_up, is_topped_up_child }
 import ./clashes { are_clear, clashes, clear_distance, distance_tells_clashes, is_clear_of }
 import ./drawings { has_solid, is_well_formed, letters_of, obeys }
+import ./held { Held, Near, is_first_nearest }
 import ./layout as layouts
 import ./layout { Layout }
 import ./mask { Mask }

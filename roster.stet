@@ -11,17 +11,13 @@ pub type Roster {
   pub readonly reserved: List<Emblem>,
   // These are in the order they joined.
   pub readonly members: List<Emblem>,
-  // The bodies of the reserved emblems and then the members. An index into this is called a slot.
-  packed_bodies: List<Packed>,
-  // The same bodies, so that a try which is already held needn't be compared with any.
-  lookup: Set<Packed>,
+  // The bodies of the reserved emblems, and then of the members.
+  held: Held,
 }
   // No member ever clashes with another member or with a reserved emblem.
   claim are_clear(bodies_of(@members), bodies_of(@reserved), @min_distance)
   claim are_of(@template, @reserved) and are_of(@template, @members)
-  claim @packed_bodies.size == @reserved.size + @members.size
-  claim every slot, body in @packed_bodies { body.packs((@reserved + @members)[slot].body) }
-  claim every body: Packed { @lookup.has(body) == @packed_bodies.has(body) }
+  claim @held.bodies == bodies_of(@reserved) + bodies_of(@members)
 
 pub Roster is Equal
 
@@ -75,9 +71,14 @@ pub fn Roster.start(
     fail :reserved_of_another_template(position)
   }
 
-  packed_bodies = reserved.map(emblem => Packed.of(emblem.body))
-  lookup = Set.of(packed_bodies)
-  var roster = Roster { template, min_distance, reserved, members: [], packed_bodies, lookup }
+  var held = Held.new()
+  for position, emblem in reserved {
+    invariant held.bodies == bodies_of(reserved[..position])
+
+    held.insert(position, emblem.body)
+  }
+
+  var roster = Roster { template, min_distance, reserved, members: [], held }
   for position, member in members {
     invariant roster.reserved == reserved and roster.members == members[..position]
 
@@ -103,31 +104,26 @@ pub proof fn starting_again_gives_the_same_roster(roster: Roster) {
 
 // Adds an emblem to the end of the members, unless it clashes.
 pub fn Roster.admit(edit self, emblem: Emblem) fails DifferentTemplates | Clash {
-  spec held = (old self).held()
+  spec others = old @reserved + old @members
   claim (fails DifferentTemplates) == (emblem.template != @template)
   claim succeeds
-    == (emblem.template == @template and is_clear_of(bodies_of(held), emblem.body, @min_distance))
+    == (emblem.template == @template and is_clear_of(bodies_of(others), emblem.body, @min_distance))
   claim if succeeds { @has_gained([emblem], old self) } else { self == old self }
 
   // A refusal names the nearest emblem. On a tie, reserved comes first, and then the earlier one.
   claim if fails Clash { nearest, distance, is_reserved, position } {
     slot = if is_reserved { position } else { @reserved.size + position }
-    is_first_nearest(held, slot, emblem)
+    is_first_nearest(bodies_of(others), slot, emblem.body)
       and is_reserved == (slot < @reserved.size)
-      and nearest == held[slot]
+      and nearest == others[slot]
       and distance == nearest.body.cells_apart(emblem.body)
       and clashes(nearest.body, emblem.body, @min_distance)
   }
 
   if emblem.template != @template { fail DifferentTemplates {} }
-  body = Packed.of(emblem.body)
-  proof packed_bodies_tell_clashes(self, emblem, body)
-  Near { slot, distance } = nearest_below(
-    clear_distance(@min_distance),
-    body,
-    @packed_bodies,
-  ) else {
-    @add_member(emblem, body)
+  Near { slot, distance } = @held.nearest_clash(emblem.body, @min_distance) else {
+    @held.insert(@reserved.size + @members.size, emblem.body)
+    @members.push(emblem)
     return
   }
 
@@ -149,15 +145,8 @@ pub fn Roster.remove(edit self, emblem: Emblem) -> Bool fails DifferentTemplates
 
   if emblem.template != @template { fail DifferentTemplates {} }
   position = @members.find(emblem) else return false
-  slot = @reserved.size + position
-
-  // A member clashes with nothing, so no other slot needs its body to stay in the lookup.
-  prove every other, body in @packed_bodies { other == slot or body != @packed_bodies[slot] } by {
-    packed_bodies_tell_clashes(self, emblem, @packed_bodies[slot])
-  }
-
+  @held.remove(@reserved.size + position)
   @members.remove(position)
-  @lookup.swap_remove(@packed_bodies.remove(slot))
   true
 }
 
@@ -176,9 +165,7 @@ pub fn Roster.retire(edit self, take emblem: Emblem) -> Bool fails DifferentTemp
     mask.distance_is_symmetric(emblem.body, member.body)
   }
 
-  body = Packed.of(emblem.body)
-  @lookup.add(body)
-  @packed_bodies.insert(@reserved.size, body)
+  @held.insert(@reserved.size, emblem.body)
   @reserved.push(emblem)
   true
 }
@@ -286,126 +273,38 @@ fn Roster.recruit(
 
   var newcomers = List<Emblem>(), misses = 0
 
-  // The lookup's positions of the bodies that were here before this call, and that it hasn't tried
-  // yet. Newcomers go after them.
-  var untried = Set<Int>()
-  untried.reserve(@lookup.size)
-  for position in 0..@lookup.size { untried.add(position) }
-
+  // The held bodies that this call has tried.
+  var met = Set<Packed>()
   while newcomers.size < count and misses < patience {
-    decreases (count - newcomers.size, untried.size, patience - misses)
+    decreases (count - newcomers.size, Size.largest() - met.size, patience - misses)
 
     // A held emblem only ever lowers misses, so that never overstates the run of refusals.
     invariant 0 <= misses <= patience and were_last_refused(misses)
 
     candidate = origin.next_try(@template, edit rng)
-    match @offer(candidate) {
-      :joined => {
+    match @held.offer(candidate.body, @min_distance) {
+      :joined(packed) => {
+        met.put(packed)
+        @members.push(candidate)
         newcomers.push(candidate)
         misses = 0
       }
       // An emblem that's already here may have joined in an earlier call with this seed. The misses
       // started again then, so they do now, or this call would give up before it got as far.
-      :already_held(position) if untried.swap_remove(position) => misses = 0
-      :already_held(_) | :too_near => misses += 1
+      :already_held(packed) => {
+        is_first_meeting = met.put(packed)
+        misses = if is_first_meeting { 0 } else { misses + 1 }
+      }
+      :too_near => misses += 1
     }
   }
 
   newcomers
 }
 
-// What became of a try. A body that's already held has this position in the lookup.
-type Outcome = joined | already_held(position: Int) | too_near
-
-// Adds a try to the members, unless it clashes. A full roster gets many times more tries than it
-// has members, so unlike admit, this doesn't look for the nearest clash.
-fn Roster.offer(edit self, emblem: Emblem) -> Outcome {
-  proved require emblem.template == @template
-  spec held = (old self).held()
-  claim (result is :joined) == is_clear_of(bodies_of(held), emblem.body, @min_distance)
-  claim (result is :already_held(_)) == held.has(emblem)
-  claim if result is :joined { @has_gained([emblem], old self) } else { identical(self, old self) }
-
-  body = Packed.of(emblem.body)
-  proof packed_bodies_tell_clashes(self, emblem, body)
-  if @lookup.position(body) is some(position) { return :already_held(position) }
-  least = clear_distance(@min_distance)
-  if @packed_bodies.any(other => other.count_differences(body) < least) { return :too_near }
-  @add_member(emblem, body)
-  :joined
-}
-
-fn Roster.add_member(edit self, emblem: Emblem, take body: Packed) {
-  proved require emblem.template == @template and body.packs(emblem.body)
-  proved require is_clear_of(bodies_of(@held()), emblem.body, @min_distance)
-  claim @has_gained([emblem], old self)
-
-  @members.push(emblem)
-  @lookup.add(body)
-  @packed_bodies.push(body)
-}
-
-// Comparing packed bodies gives the same answers as comparing their emblems.
-proof fn packed_bodies_tell_clashes(roster: Roster, emblem: Emblem, body: Packed) {
-  require emblem.template == roster.template and body.packs(emblem.body)
-  claim every slot, other in roster.held() {
-    roster.packed_bodies[slot].is_sized_like(body)
-      and roster.packed_bodies[slot].bits_apart(body) == other.body.cells_apart(emblem.body)
-      and (roster.packed_bodies[slot] == body) == (other == emblem)
-      and clashes(other.body, emblem.body, roster.min_distance)
-        == (other.body.cells_apart(emblem.body) < clear_distance(roster.min_distance))
-  } by {
-    packed.packing_keeps_distance(roster.packed_bodies[slot], body, other.body, emblem.body)
-    packed.only_equals_are_0_apart(roster.packed_bodies[slot], body)
-    mask.only_equal_masks_are_0_apart(other.body, emblem.body)
-  }
-}
-
-data Near { slot: Size, distance: Int }
-
-// Finds the first of the others that's nearest to a body, if its distance is below the limit.
-fn nearest_below(limit: Int, body: Packed, others: [Packed]) -> Near? {
-  proved require every other in others { other.is_sized_like(body) }
-  claim (result is none) == every other in others { other.bits_apart(body) >= limit }
-  claim if result is some(near) {
-    near.slot < others.size
-      and near.distance == others[near.slot].bits_apart(body)
-      and near.distance < limit
-      and every slot, other in others {
-        if slot < near.slot {
-          other.bits_apart(body) > near.distance
-        } else {
-          other.bits_apart(body) >= near.distance
-        }
-      }
-  }
-
-  var nearest = Near { slot: 0, distance: limit }
-  for slot, other in others {
-    distance = other.count_differences(body)
-    if distance < nearest.distance { nearest = Near { slot, distance } }
-  }
-
-  if nearest.distance < limit { nearest } else { none }
-}
-
 spec fn are_of(template: Template, list: [Emblem]) -> Bool {
   every emblem in list { emblem.template == template }
 }
-
-spec fn is_first_nearest(others: [Emblem], slot: Int, emblem: Emblem) -> Bool {
-  0 <= slot < others.size and every i, other in others {
-    least = others[slot].body.cells_apart(emblem.body)
-    if i < slot {
-      other.body.cells_apart(emblem.body) > least
-    } else {
-      other.body.cells_apart(emblem.body) >= least
-    }
-  }
-}
-
-// The emblem in each slot.
-spec fn Roster.held(self) -> [Emblem] { @reserved + @members }
 
 // Whether these have joined at the end, and nothing else has changed.
 spec fn Roster.has_gained(self, newcomers: [Emblem], earlier: Roster) -> Bool {
@@ -444,13 +343,13 @@ spec fn Origin.could_give(self, emblem: Emblem) -> Bool {
 // Whether each of this call's tries is now held, or is too close to an emblem that is.
 spec fn Roster.has_wasted_no_try(self) -> Bool {
   every call in Origin.next_try.calls {
-    call.result is some(tried) and not is_clear_of(bodies_of(@held()), tried.body, @min_distance)
+    call.result is some(tried) and not is_clear_of(@held.bodies, tried.body, @min_distance)
   }
 }
 
 // Whether this call's last n tries were all refused.
 spec fn were_last_refused(n: Int) -> Bool {
-  offers = Roster.offer.calls
+  offers = Held.offer.calls
   n <= offers.size and every i in offers.size - n..offers.size {
     offers[i].result is some(:already_held(_) | :too_near)
   }
