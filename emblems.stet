@@ -16,9 +16,9 @@ import ./held { Held, Near, is_first_nearest }
 import ./layout as layouts
 import ./layout { Layout }
 import ./mask { Mask }
-import ./packed { Packed }
 import ./picture
 import ./pieces { lists }
+import ./search { Origin, clear_tries, is_end_of_search, misses_at_end, search, tries }
 import ./symmetry
 
 pub type Cell = mask.Cell
@@ -27,7 +27,7 @@ pub type Role = picture.Role
 pub type Symmetry = symmetry.Symmetry
 pub type TemplateError = layouts.TemplateError
 pub type Percent = bodies.Percent
-pub type Tries = Int where it >= 1
+pub type Tries = search.Tries
 
 // Growing and breeding draw different numbers from a seed. Otherwise a child that's given a
 // parent's seed would repeat that parent's choices.
@@ -165,11 +165,11 @@ pub fn Template.grow_set(
 
   // Every try is grown with the requested numbers, and each one that's far enough away is kept.
   claim before bodies.grow(_, chance, size, _) { chance == fill and size == min_size }
-  claim bodies_of(result) == sifted(tries(), min_distance)
+  claim bodies_of(result) == clear_tries([], min_distance, tries())
 
   // A set is short only if its last patience tries all missed, and no try is made after those.
-  claim result.size == count or misses_at_end(tries(), min_distance) == patience
-  claim before bodies.grow { misses_at_end(tries(), min_distance) < patience }
+  claim result.size == count or misses_at_end([], min_distance, tries()) == patience
+  claim before bodies.grow { misses_at_end([], min_distance, tries()) < patience }
 
   least = clear_distance(min_distance)
   var rng = random.stream(seed, growing_stream), members = List<Emblem>(), misses = 0
@@ -177,22 +177,10 @@ pub fn Template.grow_set(
     decreases (count - members.size, patience - misses)
     invariant every member in members { member.template == self }
     invariant every member in members { is_topped_up(member.body, min_size, @layout.value) }
-    invariant bodies_of(members) == sifted(tries(), min_distance)
-    invariant misses == misses_at_end(tries(), min_distance) and misses <= patience
+    invariant bodies_of(members) == clear_tries([], min_distance, tries())
+    invariant misses == misses_at_end([], min_distance, tries()) and misses <= patience
 
-    spec earlier = tries()
     body = bodies.grow(@layout.value, fill, min_size, edit rng)
-    prove tries() == earlier + [body]
-    proof one_more_try(earlier, body, min_distance)
-    prove is_clear_of(sifted(earlier, min_distance), body, min_distance)
-        == every member in members { member.body.cells_apart(body) >= least } by {
-      prove every member in members {
-        clashes(member.body, body, min_distance) == (member.body.cells_apart(body) < least)
-      } by {
-        distance_tells_clashes(member.body, body, min_distance)
-      }
-    }
-
     if members.all(member => member.body.count_differences(body, enough: least) >= least) {
       members.push(Emblem { body, template: self })
       misses = 0
@@ -204,39 +192,22 @@ pub fn Template.grow_set(
   members
 }
 
+fn Template.emblems_of(self, take grown: List<Mask>) -> List<Emblem> {
+  proved require every body in grown { @layout.allows(body) }
+  claim bodies_of(result) == old grown and are_of(self, result)
+
+  var list = List<Emblem>()
+  list.reserve(grown.size)
+  for done, body in take grown {
+    invariant bodies_of(list) == (old grown)[..done] and are_of(self, list)
+
+    list.push(Emblem { body, template: self })
+  }
+
+  list
+}
+
 spec fn bodies_of(list: [Emblem]) -> [Mask] { list.map(emblem => emblem.body) }
-
-// The bodies that have been grown so far in this call.
-spec fn tries() -> [Mask] { bodies.grow.calls.filter_map(call => call.result) }
-
-// The tries that are far enough from all that were kept before them.
-spec fn sifted(tried: [Mask], min_distance: Int) -> [Mask] {
-  latest = tried.last() else return []
-  kept = sifted(tried[..tried.size - 1], min_distance)
-  if is_clear_of(kept, latest, min_distance) { kept + [latest] } else { kept }
-}
-
-// How many tries have been made since one was kept.
-spec fn misses_at_end(tried: [Mask], min_distance: Int) -> Int {
-  latest = tried.last() else return 0
-  earlier = tried[..tried.size - 1]
-  if is_clear_of(sifted(earlier, min_distance), latest, min_distance) {
-    0
-  } else {
-    misses_at_end(earlier, min_distance) + 1
-  }
-}
-
-proof fn one_more_try(tried: [Mask], body: Mask, min_distance: Int) {
-  spec kept = sifted(tried, min_distance)
-  claim if is_clear_of(kept, body, min_distance) {
-    sifted(tried + [body], min_distance) == kept + [body]
-      and misses_at_end(tried + [body], min_distance) == 0
-  } else {
-    sifted(tried + [body], min_distance) == kept
-      and misses_at_end(tried + [body], min_distance) == misses_at_end(tried, min_distance) + 1
-  }
-}
 
 // Counts the cells that are in one body and not in the other.
 pub fn Emblem.distance(self, other: Emblem) -> Int fails DifferentTemplates {

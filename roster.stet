@@ -182,7 +182,7 @@ pub fn Roster.grow(
   min_size: Size = 0,
 ) -> List<Emblem> {
   claim result.size <= count and @has_gained(result, old self)
-  claim @has_wasted_no_try() and (result.size == count or were_last_refused(patience))
+  claim is_end_of_search(bodies_of(result), old @held.bodies, count, @min_distance, patience)
   claim every newcomer in result {
     is_topped_up(newcomer.body, min_size, @template.layout.value)
   }
@@ -190,7 +190,7 @@ pub fn Roster.grow(
   claim before bodies.grow(_, chance, size, _) { chance == fill and size == min_size }
 
   var rng = random.stream(seed, growing_stream)
-  @recruit(count, :grown(fill, min_size), edit rng, patience)
+  @recruit(count, :grown(fill, min_size), patience, edit rng)
 }
 
 // Breeds up to count children, which join the members, and returns them. The parents needn't be in
@@ -226,7 +226,7 @@ pub fn Roster.breed_litter(
   }
 
   claim if succeeds {
-    @has_wasted_no_try() and (result.size == count or were_last_refused(patience))
+    is_end_of_search(bodies_of(result), old @held.bodies, count, @min_distance, patience)
   }
 
   // Mutation is never raised to fill a litter.
@@ -234,71 +234,26 @@ pub fn Roster.breed_litter(
 
   if mother.template != @template or father.template != @template { fail DifferentTemplates {} }
   var rng = random.stream(seed, breeding_stream)
-  @recruit(count, :bred(mother.body, father.body, mutation, min_size), edit rng, patience)
+  @recruit(count, :bred(mother.body, father.body, mutation, min_size), patience, edit rng)
 }
 
-// Where a call's tries come from.
-type Origin =
-  | grown(fill: Percent, min_size: Size)
-  | bred(mother: Mask, father: Mask, mutation: Percent, min_size: Size)
-
-fn Origin.next_try(self, template: Template, edit rng: random.Rng) -> Emblem {
-  proved require @suits(template)
-  claim result.template == template and @could_give(result)
-
-  body = match self {
-    :grown(fill, min_size) => bodies.grow(template.layout.value, fill, min_size, edit rng)
-    :bred(mother, father, mutation, min_size) =>
-      bodies.breed(template.layout.value, mother, father, mutation, min_size, edit rng)
-  }
-
-  Emblem { body, template }
-}
-
-// Admits each try that doesn't clash, until count have joined or patience in a row have missed.
+// Admits the tries that a search keeps, and returns them.
 fn Roster.recruit(
   edit self,
   count: Size,
   origin: Origin,
-  edit rng: random.Rng,
   patience: Tries,
+  edit rng: random.Rng,
 ) -> List<Emblem> {
-  proved require origin.suits(@template)
+  proved require origin.suits(@template.layout.value)
   claim result.size <= count and @has_gained(result, old self)
-  claim every newcomer in result { origin.could_give(newcomer) }
+  claim every newcomer in result { origin.could_give(newcomer.body, @template.layout.value) }
+  claim is_end_of_search(bodies_of(result), old @held.bodies, count, @min_distance, patience)
 
-  // It keeps each try that doesn't clash, and comes back short only if its last patience tries did.
-  claim @has_wasted_no_try()
-  claim result.size == count or were_last_refused(patience)
-
-  var newcomers = List<Emblem>(), misses = 0
-
-  // The held bodies that this call has tried.
-  var met = Set<Packed>()
-  while newcomers.size < count and misses < patience {
-    decreases (count - newcomers.size, Size.largest() - met.size, patience - misses)
-
-    // A held emblem only ever lowers misses, so that never overstates the run of refusals.
-    invariant 0 <= misses <= patience and were_last_refused(misses)
-
-    candidate = origin.next_try(@template, edit rng)
-    match @held.offer(candidate.body, @min_distance) {
-      :joined(packed) => {
-        met.put(packed)
-        @members.push(candidate)
-        newcomers.push(candidate)
-        misses = 0
-      }
-      // An emblem that's already here may have joined in an earlier call with this seed. The misses
-      // started again then, so they do now, or this call would give up before it got as far.
-      :already_held(packed) => {
-        is_first_meeting = met.put(packed)
-        misses = if is_first_meeting { 0 } else { misses + 1 }
-      }
-      :too_near => misses += 1
-    }
-  }
-
+  kept =
+    search(edit @held, count, @min_distance, origin, @template.layout.value, patience, edit rng)
+  newcomers = @template.emblems_of(kept)
+  @members.extend(newcomers)
   newcomers
 }
 
@@ -322,35 +277,4 @@ spec fn Roster.has_lost(self, member: Emblem, earlier: Roster) -> Bool {
 
 spec fn Roster.has_rules_of(self, other: Roster) -> Bool {
   @template == other.template and @min_distance == other.min_distance
-}
-
-spec fn Origin.suits(self, template: Template) -> Bool {
-  match self {
-    :grown(_, _) => true
-    :bred(mother, father, _, _) => template.layout.allows(mother) and template.layout.allows(father)
-  }
-}
-
-spec fn Origin.could_give(self, emblem: Emblem) -> Bool {
-  layout = emblem.template.layout.value
-  match self {
-    :grown(_, min_size) => is_topped_up(emblem.body, min_size, layout)
-    :bred(mother, father, mutation, min_size) => is_child(emblem.body, mother, father, mutation)
-      and is_topped_up_child(emblem.body, min_size, layout, mother, father, mutation)
-  }
-}
-
-// Whether each of this call's tries is now held, or is too close to an emblem that is.
-spec fn Roster.has_wasted_no_try(self) -> Bool {
-  every call in Origin.next_try.calls {
-    call.result is some(tried) and not is_clear_of(@held.bodies, tried.body, @min_distance)
-  }
-}
-
-// Whether this call's last n tries were all refused.
-spec fn were_last_refused(n: Int) -> Bool {
-  offers = Held.offer.calls
-  n <= offers.size and every i in offers.size - n..offers.size {
-    offers[i].result is some(:already_held(_) | :too_near)
-  }
 }
