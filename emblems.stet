@@ -10,7 +10,7 @@ must terminate
 import random
 
 import ./bodies { is_child, is_topped_up, is_topped_up_child }
-import ./clashes { are_clear, clashes, clear_distance, distance_tells_clashes, is_clear_of }
+import ./clashes { are_clear, clashes, is_clear_of }
 import ./drawings { has_solid, is_well_formed, letters_of, obeys }
 import ./held { Held, Near, is_first_nearest }
 import ./layout as layouts
@@ -18,7 +18,7 @@ import ./layout { Layout }
 import ./mask { Mask }
 import ./picture
 import ./pieces { lists }
-import ./search { Origin, clear_tries, is_end_of_search, misses_at_end, search, tries }
+import ./search { Origin, is_end_of_search, misses_at_end, search, tries }
 import ./symmetry
 
 pub type Cell = mask.Cell
@@ -159,37 +159,17 @@ pub fn Template.grow_set(
   min_size: Size = 0,
 ) -> List<Emblem> {
   claim min(count, 1) <= result.size <= count
-  claim every member in result { member.template == self }
+  claim are_of(self, result) and are_clear(bodies_of(result), [], min_distance)
   claim every member in result { is_topped_up(member.body, min_size, @layout.value) }
-  claim are_clear(bodies_of(result), [], min_distance)
+  claim is_end_of_search(bodies_of(result), [], count, min_distance, patience)
 
-  // Every try is grown with the requested numbers, and each one that's far enough away is kept.
+  // Every try is grown with the requested numbers, and none is made once patience has run out.
   claim before bodies.grow(_, chance, size, _) { chance == fill and size == min_size }
-  claim bodies_of(result) == clear_tries([], min_distance, tries())
-
-  // A set is short only if its last patience tries all missed, and no try is made after those.
-  claim result.size == count or misses_at_end([], min_distance, tries()) == patience
   claim before bodies.grow { misses_at_end([], min_distance, tries()) < patience }
 
-  least = clear_distance(min_distance)
-  var rng = random.stream(seed, growing_stream), members = List<Emblem>(), misses = 0
-  while members.size < count and misses < patience {
-    decreases (count - members.size, patience - misses)
-    invariant every member in members { member.template == self }
-    invariant every member in members { is_topped_up(member.body, min_size, @layout.value) }
-    invariant bodies_of(members) == clear_tries([], min_distance, tries())
-    invariant misses == misses_at_end([], min_distance, tries()) and misses <= patience
-
-    body = bodies.grow(@layout.value, fill, min_size, edit rng)
-    if members.all(member => member.body.count_differences(body, enough: least) >= least) {
-      members.push(Emblem { body, template: self })
-      misses = 0
-    } else {
-      misses += 1
-    }
-  }
-
-  members
+  var rng = random.stream(seed, growing_stream), held = Held.new()
+  origin = Origin.grown(fill, min_size)
+  @emblems_of(search(edit held, count, min_distance, origin, @layout.value, patience, edit rng))
 }
 
 fn Template.emblems_of(self, take grown: List<Mask>) -> List<Emblem> {
@@ -205,6 +185,10 @@ fn Template.emblems_of(self, take grown: List<Mask>) -> List<Emblem> {
   }
 
   list
+}
+
+spec fn are_of(template: Template, list: [Emblem]) -> Bool {
+  every emblem in list { emblem.template == template }
 }
 
 spec fn bodies_of(list: [Emblem]) -> [Mask] { list.map(emblem => emblem.body) }

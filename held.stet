@@ -66,7 +66,7 @@ internal fn Held.offer(edit self, body: Mask, min_distance: Size) -> Outcome {
   if @lookup.has(packed) { return :already_held(packed) }
 
   least = clear_distance(min_distance)
-  if @packed_bodies.any(other => other.count_differences(packed) < least) { return :too_near }
+  if @packed_bodies.any(other => other.is_nearer_than(least, packed)) { return :too_near }
 
   @lookup.add(packed)
   @packed_bodies.push(packed)

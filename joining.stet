@@ -10,7 +10,7 @@ import ./symmetry { Symmetry, add_all_with_twins, is_symmetric, suits }
 
 // Returns one piece with all the required cells, the bridges between them, and the wanted cells
 // that are joined to those. Bridges stay inside the limit, which has to connect the required cells.
-internal fn join(required: Mask, wanted: Mask, limit: Mask, symmetries: [Symmetry]) -> Mask {
+internal fn join(required: Mask, take wanted: Mask, limit: Mask, symmetries: [Symmetry]) -> Mask {
   proved require not required.is_empty() and limit.is_countable()
   proved require required.is_sized_like(limit) and wanted.is_sized_like(limit)
   proved require required.is_within(wanted) and wanted.is_within(limit)
@@ -24,7 +24,7 @@ internal fn join(required: Mask, wanted: Mask, limit: Mask, symmetries: [Symmetr
   targets = required.cells()
   root = targets[0]
   area = wanted.area()
-  var cells = copy wanted
+  var cells = wanted
 
   // A round of bridges links every target to the root or to one of its twins, and links at least
   // one more to the root itself. The root has at most seven twins, so there are only a few rounds.
@@ -36,7 +36,7 @@ internal fn join(required: Mask, wanted: Mask, limit: Mask, symmetries: [Symmetr
       and cells.is_sized_like(limit)
 
     body = piece_at(cells, root)
-    if body.has_all(required) {
+    if targets.all(cell => body.has(cell)) {
       proof piece_is_symmetric(body, cells, root, symmetries)
       return body
     }

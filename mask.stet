@@ -6,7 +6,7 @@ pub data Cell { x: Int, y: Int }
 internal type Mask {
   internal readonly width: Size,
   internal readonly height: Size,
-  rows: List<List<Bool>>,
+  internal readonly rows: List<List<Bool>>,
 }
   claim @rows.size == @height
   claim every row in @rows { row.size == @width }
@@ -115,18 +115,16 @@ internal fn Mask.complement(self) -> Mask {
   Mask.of(@width, @height, cell => not @has(cell))
 }
 
-// Counts the cells that are in just one of the masks, but may stop once it has found enough.
-internal fn Mask.count_differences(self, other: Mask, enough: Int? = none) -> Int {
+// Counts the cells that are in just one of the masks.
+internal fn Mask.count_differences(self, other: Mask) -> Int {
   proved require @is_sized_like(other) and @is_countable()
   claim result == @cells_apart(other)
-    or (enough is some(least) and least <= result <= @cells_apart(other))
 
   var total = 0
   for y, row in @rows {
     invariant total == range_list(0, y).sum(above => @cells_apart_in_row(other, above))
     invariant total <= @width * y
 
-    if enough is some(least) and total >= least { break }
     total += count_unequal(row, other.rows[y])
   }
 

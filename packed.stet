@@ -7,26 +7,34 @@ internal type Packed { words: List<u64> }
 
 pub Packed is Equal
 
+type Bit = Int where 0 <= it < 64
+
 internal fn Packed.of(mask: Mask) -> Packed {
   proved require mask.is_countable()
   claim result.packs(mask)
 
-  Packed { words: List.filled_by(mask.area().ceil_div(64), at => word_from(mask, 64 * at)) }
-}
+  var words = List<u64>(), word: u64 = 0, bit: Bit = 0
+  words.reserve(mask.area().ceil_div(64))
+  for y, row in mask.rows {
+    invariant 64 * words.size + bit == mask.width * y and is_packed_so_far(words, word, bit, mask)
 
-fn word_from(mask: Mask, first: Size) -> u64 {
-  claim holds_cells(result, mask, first)
+    for x, is_set in row {
+      invariant 64 * words.size + bit == mask.width * y + x
+      invariant is_packed_so_far(words, word, bit, mask)
 
-  var word: u64 = 0
-  for bit in 0..64 {
-    invariant every i in 0..64 { has_bit(word, i) == (i < bit and has_nth(mask, first + i)) }
-
-    n = first + bit
-    is_set = mask.width > 0 and mask.has(Cell { x: n % mask.width, y: n / mask.width })
-    word |= if is_set { u64(1) << bit } else { 0 }
+      proof nth_cell(mask, Cell { x, y })
+      word |= if is_set { u64(1) << bit } else { 0 }
+      if bit < 63 {
+        bit += 1
+      } else {
+        words.push(word)
+        (word, bit) = (0, 0)
+      }
+    }
   }
 
-  word
+  if bit > 0 { words.push(word) }
+  Packed { words }
 }
 
 // Counts the cells that are in just one of the masks.
@@ -39,6 +47,25 @@ internal fn Packed.count_differences(self, other: Packed) -> Int {
 
   total
 }
+
+// Whether the masks differ in fewer than this many cells.
+internal fn Packed.is_nearer_than(self, least: Size, other: Packed) -> Bool {
+  proved require @is_sized_like(other)
+  claim result == (@bits_apart(other) < least)
+
+  if @words.size <= few_words { return @count_differences(other) < least }
+
+  var total = 0
+  for at, word in @words {
+    total += (word ^ other.words[at]).count_ones()
+    if total >= least { return false }
+  }
+
+  true
+}
+
+// It's quicker to count all of this many words than to test the total after each.
+const few_words = 8
 
 // Packed masks are exactly as far apart as the masks themselves.
 internal proof fn packing_keeps_distance(ours: Packed, theirs: Packed, a: Mask, b: Mask) {
@@ -88,6 +115,13 @@ spec fn has_nth(mask: Mask, n: Int) -> Bool {
 
 spec fn holds_cells(word: u64, mask: Mask, first: Int) -> Bool {
   every bit in 0..64 { has_bit(word, bit) == has_nth(mask, first + bit) }
+}
+
+// Whether the full words, and the bits of the next word below this one, hold a mask's first cells.
+spec fn is_packed_so_far(words: [u64], next: u64, bit: Int, mask: Mask) -> Bool {
+  (every at, word in words { holds_cells(word, mask, 64 * at) }) and every i in 0..64 {
+    has_bit(next, i) == (i < bit and has_nth(mask, 64 * words.size + i))
+  }
 }
 
 // How many of the first n cells are in one mask and not in the other.

@@ -10,7 +10,11 @@ test "packed masks differ in as many cells as the masks do, wherever a row meets
 
   for a in masks {
     for b in masks {
-      expect Packed.of(a).count_differences(Packed.of(b)) == a.count_differences(b)
+      (ours, theirs, distance) = (Packed.of(a), Packed.of(b), a.count_differences(b))
+      expect ours.count_differences(theirs) == distance
+      for least in [0, 1, distance, distance + 1] {
+        expect ours.is_nearer_than(least, theirs) == (distance < least)
+      }
     }
   }
 }

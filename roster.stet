@@ -257,10 +257,6 @@ fn Roster.recruit(
   newcomers
 }
 
-spec fn are_of(template: Template, list: [Emblem]) -> Bool {
-  every emblem in list { emblem.template == template }
-}
-
 // Whether these have joined at the end, and nothing else has changed.
 spec fn Roster.has_gained(self, newcomers: [Emblem], earlier: Roster) -> Bool {
   @has_rules_of(earlier)
