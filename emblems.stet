@@ -2,7 +2,7 @@
 
 pub module
 
-part roster
+part roster, roster_errors
 
 must not panic
 must terminate
