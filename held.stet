@@ -2,7 +2,7 @@
 
 import ./clashes { clashes, clear_distance, distance_tells_clashes, is_clear_of }
 import ./mask { Mask }
-import ./packed { Packed, only_equals_are_0_apart, packing_keeps_distance }
+import ./packed { Packed, packing_keeps_distance, packing_keeps_equality }
 
 // An index into these lists is called a slot.
 internal type Held {
@@ -91,6 +91,13 @@ internal fn Held.nearest_clash(self, body: Mask, min_distance: Size) -> Near? {
   least = clear_distance(min_distance)
   var nearest = Near { slot: 0, distance: least }
   for slot, other in @packed_bodies {
+    invariant every i in 0..slot { @bodies[i].cells_apart(body) >= nearest.distance }
+    invariant nearest.distance == least
+      or (nearest.distance < least
+        and nearest.slot < slot
+        and nearest.distance == @bodies[nearest.slot].cells_apart(body)
+        and every i in 0..nearest.slot { @bodies[i].cells_apart(body) > nearest.distance })
+
     distance = other.count_differences(packed)
     if distance < nearest.distance { nearest = Near { slot, distance } }
   }
@@ -120,8 +127,7 @@ proof fn packing_tells_clashes(held: Held, body: Mask, packed: Packed, min_dista
         == (other.cells_apart(body) < clear_distance(min_distance))
   } by {
     packing_keeps_distance(held.packed_bodies[slot], packed, other, body)
-    only_equals_are_0_apart(held.packed_bodies[slot], packed)
-    mask.only_equal_masks_are_0_apart(other, body)
+    packing_keeps_equality(held.packed_bodies[slot], packed, other, body)
     distance_tells_clashes(other, body, min_distance)
   }
 }

@@ -1,6 +1,6 @@
 // Masks with 64 cells in each word, for comparing one with thousands of others.
 
-import ./mask { Cell, Mask }
+import ./mask { Cell, Mask, only_equal_masks_are_0_apart }
 
 // The cells are in reading order, from the lowest bit of the first word.
 internal type Packed { words: List<u64> }
@@ -57,11 +57,13 @@ internal fn Packed.is_nearer_than(self, least: Size, other: Packed) -> Bool {
 
   var total = 0
   for at, word in @words {
+    invariant total == range_list(0, at).sum(i => (@words[i] ^ other.words[i]).count_ones())
+
     total += (word ^ other.words[at]).count_ones()
     if total >= least { return false }
   }
 
-  true
+  total < least
 }
 
 // It's quicker to count all of this many words than to test the total after each.
@@ -76,7 +78,16 @@ internal proof fn packing_keeps_distance(ours: Packed, theirs: Packed, a: Mask, 
   all_cells_are_counted(a, b, 64 * ours.words.size)
 }
 
-internal proof fn only_equals_are_0_apart(ours: Packed, theirs: Packed) {
+internal proof fn packing_keeps_equality(ours: Packed, theirs: Packed, a: Mask, b: Mask) {
+  require ours.packs(a) and theirs.packs(b) and a.is_sized_like(b)
+  claim (ours == theirs) == (a == b)
+
+  packing_keeps_distance(ours, theirs, a, b)
+  only_equals_are_0_apart(ours, theirs)
+  only_equal_masks_are_0_apart(a, b)
+}
+
+proof fn only_equals_are_0_apart(ours: Packed, theirs: Packed) {
   require ours.is_sized_like(theirs)
   claim (ours.bits_apart(theirs) == 0) == (ours == theirs)
 
