@@ -22,10 +22,3 @@ internal spec fn are_clear(members: [Mask], reserved: [Mask], min_distance: Int)
 // The fewest cells that two bodies can differ in without clashing. Only equal bodies are 0 apart,
 // so code can tell any clash by comparing a distance with this.
 internal fn clear_distance(min_distance: Size) -> Size { max(min_distance, 1) }
-
-internal proof fn distance_tells_clashes(a: Mask, b: Mask, min_distance: Size) {
-  require a.is_sized_like(b)
-  claim clashes(a, b, min_distance) == (a.cells_apart(b) < clear_distance(min_distance))
-
-  mask.only_equal_masks_are_0_apart(a, b)
-}

@@ -165,6 +165,7 @@ pub fn Template.grow_set(
 
   // Every try is grown with the requested numbers, and none is made once patience has run out.
   claim before bodies.grow(_, chance, size, _) { chance == fill and size == min_size }
+  claim bodies.breed never called
   claim before bodies.grow { misses_at_end([], min_distance, tries()) < patience }
 
   var rng = random.stream(seed, growing_stream), held = Held.new()
@@ -178,11 +179,7 @@ fn Template.emblems_of(self, take grown: List<Mask>) -> List<Emblem> {
 
   var list = List<Emblem>()
   list.reserve(grown.size)
-  for done, body in take grown {
-    invariant bodies_of(list) == (old grown)[..done] and are_of(self, list)
-
-    list.push(Emblem { body, template: self })
-  }
+  for body in take grown { list.push(Emblem { body, template: self }) }
 
   list
 }

@@ -1,6 +1,6 @@
 // The bodies that a set or a roster holds, kept so that another is quickly compared with them all.
 
-import ./clashes { clashes, clear_distance, distance_tells_clashes, is_clear_of }
+import ./clashes { clashes, clear_distance, is_clear_of }
 import ./mask { Mask }
 import ./packed { Packed, packing_keeps_distance, packing_keeps_equality }
 
@@ -128,6 +128,5 @@ proof fn packing_tells_clashes(held: Held, body: Mask, packed: Packed, min_dista
   } by {
     packing_keeps_distance(held.packed_bodies[slot], packed, other, body)
     packing_keeps_equality(held.packed_bodies[slot], packed, other, body)
-    distance_tells_clashes(other, body, min_distance)
   }
 }

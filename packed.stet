@@ -20,7 +20,6 @@ internal fn Packed.of(mask: Mask) -> Packed {
 
     for x, is_set in row {
       invariant 64 * words.size + bit == mask.width * y + x
-      invariant is_packed_so_far(words, word, bit, mask)
 
       proof nth_cell(mask, Cell { x, y })
       word |= if is_set { u64(1) << bit } else { 0 }

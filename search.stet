@@ -1,5 +1,7 @@
 // Keeps the tries that clash with nothing, until there are enough or patience runs out.
 
+part proofs/search
+
 import random { Rng }
 
 import ./bodies { Percent, is_child, is_topped_up, is_topped_up_child }
@@ -44,12 +46,14 @@ internal fn search(
     invariant held.bodies == old held.bodies + kept and held.is_sized_like(layout.fullest)
     invariant every body in kept { layout.allows(body) and origin.could_give(body, layout) }
     invariant are_clear(kept, old held.bodies, min_distance)
-    invariant bodies.grow.calls.size == 0 or origin is :grown(_, _)
-    invariant bodies.breed.calls.size == 0 or origin is :bred(_, _, _, _)
     invariant kept == clear_tries(old held.bodies, min_distance, tries())
     invariant misses == misses_at_end(old held.bodies, min_distance, tries()) and misses <= patience
     invariant every body in kept { tries().has(body) }
     invariant has_met(met, held.bodies, tries(), layout.fullest)
+
+    // Only one kind of try is made, so tries() lists them in order.
+    invariant bodies.grow.calls.size == 0 or origin is :grown(_, _)
+    invariant bodies.breed.calls.size == 0 or origin is :bred(_, _, _, _)
 
     spec earlier = tries()
     body = origin.next_try(layout, edit rng)
@@ -57,7 +61,7 @@ internal fn search(
     proof one_more_try(old held.bodies, min_distance, earlier, body)
     outcome = held.offer(body, min_distance)
     proof {
-      if outcome is :joined(key) | :already_held(key) { tells_apart(key, body) }
+      if outcome is :joined(key) | :already_held(key) { packs_no_other(key, body) }
     }
 
     match outcome {
@@ -139,63 +143,4 @@ internal spec fn misses_at_end(held: [Mask], min_distance: Int, tried: [Mask]) -
   is_kept = is_clear_of(held + clear_tries(held, min_distance, earlier), latest, min_distance)
   is_first_meeting = held.has(latest) and not earlier.has(latest)
   if is_kept or is_first_meeting { 0 } else { misses_at_end(held, min_distance, earlier) + 1 }
-}
-
-// Whether met has just the bodies that are held and have been tried.
-spec fn has_met(met: Set<Packed>, held: [Mask], tried: [Mask], grid: Mask) -> Bool {
-  every packed: Packed {
-    every body: Mask {
-      if packed.packs(body) and body.is_sized_like(grid) {
-        met.has(packed) == (held.has(body) and tried.has(body))
-      }
-    }
-  }
-}
-
-proof fn tells_apart(key: Packed, body: Mask) {
-  require key.packs(body)
-  claim every packed: Packed {
-    every other: Mask {
-      if packed.packs(other) and other.is_sized_like(body) { (packed == key) == (other == body) }
-    }
-  } by {
-    packing_keeps_equality(packed, key, other, body)
-  }
-}
-
-proof fn one_more_try(held: [Mask], min_distance: Int, tried: [Mask], body: Mask) {
-  spec kept = clear_tries(held, min_distance, tried)
-  spec is_kept = is_clear_of(held + kept, body, min_distance)
-  claim clear_tries(held, min_distance, tried + [body])
-    == if is_kept { kept + [body] } else { kept }
-  claim misses_at_end(held, min_distance, tried + [body])
-    == if is_kept or (held.has(body) and not tried.has(body)) {
-      0
-    } else {
-      misses_at_end(held, min_distance, tried) + 1
-    }
-}
-
-// No try that would fit is thrown away: each clashes with a body that's held in the end, if only
-// with itself.
-internal proof fn no_try_is_wasted(held: [Mask], min_distance: Int, tried: [Mask]) {
-  claim every body in tried {
-    not is_clear_of(held + clear_tries(held, min_distance, tried), body, min_distance)
-  }
-
-  if tried.size > 0 {
-    no_try_is_wasted(held, min_distance, tried[..tried.size - 1])
-  }
-}
-
-// Patience never runs out early: none of the tries that are counted as misses was kept.
-internal proof fn misses_were_refused(held: [Mask], min_distance: Int, tried: [Mask]) {
-  spec misses = misses_at_end(held, min_distance, tried)
-  claim 0 <= misses <= tried.size
-  claim clear_tries(held, min_distance, tried[..tried.size - misses])
-    == clear_tries(held, min_distance, tried)
-
-  if tried.size > 0 {
-    misses_were_refused(held, min_distance, tried[..tried.size - 1])
-  }
 }
