@@ -1,16 +1,5 @@
 import ./helpers { is_beside, mask_of, model_has_symmetry, model_is_one_piece }
-
-const creature = """
-  ..????..
-  .??????.
-  ??D??D??
-  ???##???
-  ?aa??aa?
-  .??????.
-  #?....?#
-  """
-
-fn creatures() -> Template { Template.parse(creature, [:left_right]) }
+import ./tests/fixtures { beetle, beetles, combs, creatures, fringes }
 
 // A template as its user wrote it, which the model judges bodies by.
 data Drawing { rows: List<Text>, symmetries: List<Symmetry> }
@@ -179,10 +168,7 @@ test "every body that obeys a drawing is grown by some seed" {
 }
 
 test "a cell that has twins is no likelier to be tried" {
-  template = Template.parse(["?", "#", "?"].map(mark => mark.repeat(800)).join("\n"), [
-    :left_right,
-    :top_bottom,
-  ])
+  template = combs(800, [:left_right, :top_bottom])
   teeth = template.grow(1, fill: 30).body_cells().size - 800
   expect 23 <= 100 * teeth / 1600 <= 37
 }
@@ -209,11 +195,11 @@ test "a ring has to close before it can be symmetric" {
 }
 
 test "any seed gives the same emblem each time" (seed: i128) {
-  expect creatures().grow(seed) == creatures().grow(seed)
+  expect beetles().grow(seed) == beetles().grow(seed)
 }
 
 test "different seeds mostly give different emblems" {
-  template = creatures()
+  template = beetles()
   expect Set.of(List.filled_by(100, seed => template.grow(seed).body_cells())).size >= 95
 }
 
@@ -285,10 +271,8 @@ test "parents that share no cell still have a child" {
   expect [mother, father].has(mother.breed(father, each(0..20), mutation: 0))
 }
 
-fn combs() -> Template { Template.parse("#".repeat(400) + "\n" + "?".repeat(400)) }
-
 test "a child takes about half of each parent's own cells, even with a parent's seed" {
-  (mother, father) = (combs().grow(1), combs().grow(2))
+  (mother, father) = (fringes().grow(1), fringes().grow(2))
   child = mother.breed(father, each(1, 2, 3))
   for (parent, other) in [(mother, father), (father, mother)] {
     own = parent.body_cells().filter(cell => not other.body.has(cell))
@@ -297,20 +281,20 @@ test "a child takes about half of each parent's own cells, even with a parent's 
 }
 
 test "mutation adds cells that neither parent has" {
-  bare = combs().grow(1, fill: 0)
+  bare = fringes().grow(1, fill: 0)
   expect bare.breed(bare, 1, mutation: 0) == bare
   expect 420 <= bare.breed(bare, 1, mutation: 10).body_cells().size <= 460
-  expect bare.breed(bare, 1, mutation: 100) == combs().grow(1, fill: 100)
+  expect bare.breed(bare, 1, mutation: 100) == fringes().grow(1, fill: 100)
 }
 
 test "a seed gives the same child, whichever parent is first" (a: Int, b: Int, seed: i128) {
-  (mother, father) = (creatures().grow(a), creatures().grow(b))
+  (mother, father) = (beetles().grow(a), beetles().grow(b))
   expect mother.breed(father, seed) == father.breed(mother, seed)
 }
 
 test "emblems of different templates can't breed" {
-  stranger = Template.parse(each("#", creature)).grow(1)
-  expect creatures().grow(1).breed(stranger, 1) fails DifferentTemplates {}
+  stranger = Template.parse(each("#", beetle)).grow(1)
+  expect beetles().grow(1).breed(stranger, 1) fails DifferentTemplates {}
 }
 
 test "templates differ if a color or a listed symmetry does, even with the same bodies" {
@@ -371,7 +355,7 @@ fn model_set(
 test "a set keeps each try that's far enough, and gives up only after patience misses in a row" {
   (min_distance, fill, patience, min_size) =
     (each(0, 3, 4), each(30, 80), each(1, 2, 5), each(0, 8))
-  template = Template.parse("????\n####\n????")
+  template = combs(4)
   for seed in 0..10 {
     expect template.grow_set(8, min_distance, seed, fill, patience, min_size)
       == model_set(template, 8, min_distance, seed, fill, patience, min_size)
@@ -403,7 +387,7 @@ fn model_newcomers(
 
 test "a roster's patience starts again just when a try joins, or first meets one that's held" {
   (min_distance, patience) = (each(0, 1, 2), each(1, 2, 3, 6))
-  template = Template.parse("??\n##\n??")
+  template = combs(2)
   (layout, mother, father) = (template.layout.value, template.grow(1, 0), template.grow(1, 100))
 
   // Each reserved emblem is listed twice, and members leave, so that positions shift.
@@ -427,12 +411,12 @@ test "a roster's patience starts again just when a try joins, or first meets one
 }
 
 test "a set starts with the emblem of its seed and fill" (seed: i128, fill: Percent) {
-  expect creatures().grow_set(3, 1, seed, fill, patience: 5)[0] == creatures().grow(seed, fill)
+  expect beetles().grow_set(3, 1, seed, fill, patience: 5)[0] == beetles().grow(seed, fill)
 }
 
 test "every member of a set has about the fill that was asked for" {
   fill = each(10, 50, 85)
-  members = combs().grow_set(5, min_distance: 1, seed: 1, fill: fill)
+  members = fringes().grow_set(5, min_distance: 1, seed: 1, fill: fill)
   expect members.size == 5
   for member in members {
     teeth = member.body_cells().size - 400
@@ -441,7 +425,7 @@ test "every member of a set has about the fill that was asked for" {
 }
 
 test "by default a set is half filled, and waits for 1000 misses" {
-  template = Template.parse("?????\n#####\n?????")
+  template = combs(5)
   expect template.grow_set(2000, 1, seed: 1)
     == template.grow_set(2000, 1, 1, fill: 50, patience: 1000)
 
@@ -453,7 +437,7 @@ test "by default a set is half filled, and waits for 1000 misses" {
 }
 
 test "a set is full when there's plenty of room" {
-  expect creatures().grow_set(100, min_distance: 8, seed: 1).size == 100
+  expect beetles().grow_set(100, min_distance: 8, seed: 1).size == 100
 }
 
 test "a set comes back short when the template runs out" {
@@ -464,21 +448,21 @@ test "a set comes back short when the template runs out" {
 }
 
 test "asking for more, or trying longer, keeps the members that a set had" {
-  many = creatures().grow_set(40, min_distance: 12, seed: 7)
-  hasty = creatures().grow_set(40, min_distance: 12, seed: 7, patience: 1)
-  expect creatures().grow_set(5, min_distance: 12, seed: 7) == many[..5]
+  many = beetles().grow_set(40, min_distance: 12, seed: 7)
+  hasty = beetles().grow_set(40, min_distance: 12, seed: 7, patience: 1)
+  expect beetles().grow_set(5, min_distance: 12, seed: 7) == many[..5]
   expect hasty.size < many.size and hasty == many[..hasty.size]
 }
 
 test "emblems of different templates have no distance" {
-  expect creatures().grow(1).distance(Template.parse("#").grow(1)) fails DifferentTemplates {}
+  expect beetles().grow(1).distance(Template.parse("#").grow(1)) fails DifferentTemplates {}
 }
 
 test "a saved child comes back the same" (a: Int, b: Int, seed: Int) {
-  child = creatures().grow(a).breed(creatures().grow(b), seed)
+  child = beetles().grow(a).breed(beetles().grow(b), seed)
   cells = child.body_cells()
-  expect creatures().restore(cells) == child
-  expect creatures().restore(cells.reversed() + cells) == child
+  expect beetles().restore(cells) == child
+  expect beetles().restore(cells.reversed() + cells) == child
 }
 
 test "just the bodies that obey the drawing are restored" {
@@ -594,8 +578,7 @@ test "a large template with thousands of solid cells to join" {
 
 // Users store seeds, so a change to these pictures would change their emblems too.
 test "the seeds in the README still give the same emblems" {
-  drawing = ".a?????a.\n??#####??\n?#D###D#?\n???###???\n.??aAa??.\n.?#...#?."
-  template = Template.parse(drawing, [:left_right])
+  template = creatures()
   child = template.grow(1).breed(template.grow(2), 3)
   expect "{child}".lines() == [
     "     .     ",

@@ -3,6 +3,8 @@
 
 import emblems { Cell, Emblem, Roster, Template, Tries }
 
+import ../tests/fixtures { combs, creatures, reloaded, row, squares }
+
 data Unmet { expectation: Text }
 
 Unmet is Shown {
@@ -14,15 +16,11 @@ fn confirm(is_met: Bool, expectation: Str) {
   Console.print(expectation)
 }
 
-fn load(template: Template, min_distance: Size, members: [Emblem]) -> Roster {
-  restored = members.map(member => template.restore(member.body_cells()))
-  Roster.start(template, min_distance, members: restored)
-}
-
 // This is the owner's case 8.
 fn check_growing_again(template: Template) {
   var roster = Roster.start(template, 10)
-  var loaded = load(template, 10, roster.grow(3000, seed: 1))
+  _ = roster.grow(3000, seed: 1)
+  var loaded = reloaded(roster)
   confirm(loaded.grow(5, seed: 1).size == 5, "5 more grow after 3,000")
   confirm(loaded.members == template.grow_set(3005, 10, seed: 1), "they make the set of 3,005")
 }
@@ -33,7 +31,7 @@ fn check_breeding_again(template: Template) {
   litter = roster.breed_litter(mother, father, 3005, seed: 1)
   confirm(litter.size == 3005, "a litter has 3,005 children")
 
-  var loaded = load(template, 10, litter[..3000])
+  var loaded = reloaded(Roster.start(template, 10, members: litter[..3000]))
   confirm(loaded.breed_litter(mother, father, 5, seed: 1) == litter[3000..], "it carries on")
 }
 
@@ -57,11 +55,6 @@ fn check_speed(template: Template, min_distance: Size) {
   confirm(median(admitting) < 10ms, "admitting one takes under 10 ms: {median(admitting)}")
 }
 
-// A solid row between two optional ones. Any choice of its optional cells is a body.
-fn combs(width: Size) -> Template {
-  Template.parse(["?", "#", "?"].map(mark => mark.repeat(width)).join("\n"))
-}
-
 // Lists the combs that fill a roster at a distance of up to 2. At 2, those are the ones that have
 // an even number of teeth.
 fn full_house(width: Size, min_distance: Size) -> List<Emblem> {
@@ -69,7 +62,7 @@ fn full_house(width: Size, min_distance: Size) -> List<Emblem> {
   var house = List<Emblem>()
   for teeth in 0..(1 << (2 * width)) {
     if min_distance == 2 and u64(teeth).count_ones() % 2 == 1 { continue }
-    var cells = List.filled_by(width, x => Cell { x, y: 1 })
+    var cells = row(1, width)
     for tooth in 0..2 * width {
       if (teeth >> tooth) & 1 == 1 {
         cells.push(Cell { x: tooth % width, y: 2 * (tooth / width) })
@@ -136,8 +129,7 @@ fn check_that_refusals_keep_pace(width: Size, min_distance: Size) {
 }
 
 fn check_signing_up() {
-  drawing = ".a?????a.\n??#####??\n?#D###D#?\n???###???\n.??aAa??.\n.?#...#?."
-  template = Template.parse(drawing, [:left_right])
+  template = creatures()
   var roster = Roster.start(template, 1), fingerprint = 0
   for seed in 1..=5472 {
     [newcomer] = roster.grow(1, seed) else fail Unmet { expectation: "seed {seed} gives one" }
@@ -159,13 +151,13 @@ fn check_growing_again_when_nearly_full() {
   var roster = Roster.start(template, 1)
   confirm(roster.grow(4000, seed: 1).size == 4000, "4,000 of 4,096 bodies grow")
 
-  var loaded = load(template, 1, roster.members)
+  var loaded = reloaded(roster)
   confirm(loaded.grow(5, seed: 1).size == 5, "5 more grow after those")
   confirm(loaded.members == template.grow_set(4005, 1, seed: 1), "they make the set of 4,005")
 }
 
 fn check_topping_up() {
-  template = Template.parse(("?".repeat(1000) + "\n").repeat(1000))
+  template = squares(1000)
   began = Clock.monotonic()
   mother = template.grow(1, fill: 0, min_size: 500_000)
   child = mother.breed(template.grow(2, fill: 0), seed: 3, min_size: 1 << 56)
@@ -179,7 +171,7 @@ fn check_topping_up() {
 fn median(times: [Duration]) -> Duration { times.sorted()[times.size / 2] }
 
 fn main() {
-  template = Template.parse(("?".repeat(16) + "\n").repeat(16), [:left_right])
+  template = squares(16, [:left_right])
   check_growing_again(template)
   check_breeding_again(template)
   check_speed(template, 10)

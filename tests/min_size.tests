@@ -2,14 +2,7 @@
 
 import emblems { Cell, Emblem, Roster, Template }
 
-fn bars() -> Template { Template.parse("#????") }
-
-fn bar(length: Size) -> Emblem {
-  bars().restore(List.filled_by(length, x => Cell { x, y: 0 }))
-}
-
-fn square(side: Size) -> Template { Template.parse(("?".repeat(side) + "\n").repeat(side)) }
-fn size_of(emblem: Emblem) -> Int { emblem.body_cells().size }
+import ./fixtures { bar, bars, row, size_of, squares }
 
 fn added_cells(before: Emblem, after: Emblem) -> List<Cell> {
   after.body_cells().filter(cell => not before.body_cells().has(cell))
@@ -27,7 +20,7 @@ test "case 1: a bar is topped up as far as its template allows" (seed: i128) {
 }
 
 test "case 2: large emblems are unchanged, and small ones keep their cells and stop at the size" {
-  template = square(5)
+  template = squares(5)
   var unchanged = 0
   for seed in 1..=1000 {
     (plain, sized) = (template.grow(seed), template.grow(seed, min_size: 8))
@@ -56,7 +49,7 @@ test "case 4: a child takes cells that neither parent has, once theirs run out" 
 test "case 5: a parent's cells come first" {
   template = Template.parse("???#???")
   mother = template.restore([Cell { x: 3, y: 0 }])
-  father = template.restore(List.filled_by(4, x => Cell { x, y: 0 }))
+  father = template.restore(row(0, 4))
   for seed in 1..=100 {
     (plain, sized) = (mother.breed(father, seed), mother.breed(father, seed, min_size: 4))
     expect size_of(sized) == 4 and keeps_all(plain, sized)
@@ -85,9 +78,9 @@ test "a set's tries are topped up before they're compared" {
 
 test "topping up one try of a set doesn't change the later ones" {
   seed = each(1..10)
-  plain = square(9).grow_set(30, 0, seed, patience: 1)
-  sized = square(9).grow_set(30, 0, seed, patience: 1, min_size: 20)
-  expect sized.size == 30 and sized[0] == square(9).grow(seed, min_size: 20)
+  plain = squares(9).grow_set(30, 0, seed, patience: 1)
+  sized = squares(9).grow_set(30, 0, seed, patience: 1, min_size: 20)
+  expect sized.size == 30 and sized[0] == squares(9).grow(seed, min_size: 20)
   expect 0 < plain.count(member => size_of(member) < 20) < 30
   for i, member in sized {
     expect keeps_all(plain[i], member) and size_of(member) == max(size_of(plain[i]), 20)
@@ -122,8 +115,8 @@ test "without mutation a child may stay a speck, and with any it reaches its siz
 
 test "a litter starts with its seed's topped-up child, and its later tries are as they were" {
   seed = each(1..10)
-  (mother, father) = (square(9).grow(1, fill: 60), square(9).grow(2, fill: 60))
-  var roster = Roster.start(square(9), 0), other = copy roster
+  (mother, father) = (squares(9).grow(1, fill: 60), squares(9).grow(2, fill: 60))
+  var roster = Roster.start(squares(9), 0), other = copy roster
   plain = roster.breed_litter(mother, father, 20, seed, patience: 1)
   min_size = plain.map(size_of).sorted()[10]
   sized = other.breed_litter(mother, father, 20, seed, patience: 1, min_size: min_size)
@@ -135,7 +128,7 @@ test "a litter starts with its seed's topped-up child, and its later tries are a
 }
 
 test "a herd doesn't shrink over the generations" {
-  var herd = square(7).grow_set(30, min_distance: 1, seed: 1, min_size: 13)
+  var herd = squares(7).grow_set(30, min_distance: 1, seed: 1, min_size: 13)
   for generation in 0..10 {
     herd = List.filled_by(30, i => {
       herd[i].breed(herd[(i + 1) % 30], seed: 30 * generation + i, min_size: 13)

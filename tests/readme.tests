@@ -3,6 +3,8 @@
 import emblems { Cell, Emblem, Roster, Template }
 import json { Json }
 
+import ./fixtures { creatures, row, size_of, squares }
+
 // Returns none if this seed found no room. Each user has their own seed, which keeps this quick.
 fn new_avatar(edit roster: Roster, user_id: Int) -> Emblem? {
   roster.grow(count: 1, seed: user_id).first()
@@ -67,8 +69,7 @@ test "the example gives each of its first 1,000 users an avatar" {
 }
 
 fn users_turned_away(min_distance: Size, users: Size) -> List<Int> {
-  drawing = ".a?????a.\n??#####??\n?#D###D#?\n???###???\n.??aAa??.\n.?#...#?."
-  var roster = Roster.start(Template.parse(drawing, [:left_right]), min_distance)
+  var roster = Roster.start(creatures(), min_distance)
   List.filled_by(users, i => i + 1).filter(user_id => new_avatar(edit roster, user_id) is none)
 }
 
@@ -78,7 +79,7 @@ test "the first template holds few, and may have room after it has turned a user
 }
 
 test "the example of a smallest size has no speck" {
-  template = Template.parse("?????\n".repeat(5))
+  template = squares(5)
   mother = template.grow(seed: 5, min_size: 8)
   father = template.grow(seed: 2, min_size: 8)
   child = mother.breed(father, seed: 3, min_size: 8)
@@ -94,12 +95,10 @@ fn shape_of(emblem: Emblem) -> List<Cell> {
   cells.map(cell => Cell { x: cell.x - left, y: cell.y - cells[0].y })
 }
 
-fn mirrored_squares() -> Template { Template.parse("?????\n".repeat(5), [:left_right]) }
+fn mirrored_squares() -> Template { squares(5, [:left_right]) }
 
 // Returns ##.## in this row, over #####.
-fn castle(y: Int) -> List<Cell> {
-  [0, 1, 3, 4].map(x => Cell { x, y }) + List.filled_by(5, x => Cell { x, y: y + 1 })
-}
+fn castle(y: Int) -> List<Cell> { [0, 1, 3, 4].map(x => Cell { x, y }) + row(y + 1, 5) }
 
 test "a moved copy counts as different, in a set and in a roster" {
   set = mirrored_squares().grow_set(8, min_distance: 10, seed: 17, min_size: 8)
@@ -117,7 +116,7 @@ test "sets repeat a shape as often as the README says" {
 
 // Breeds 30 emblems among themselves. With fresh blood, one is replaced in each generation.
 fn herd_after(generations: Size, min_size: Size, has_fresh_blood: Bool = false) -> List<Emblem> {
-  template = Template.parse("???????\n".repeat(7))
+  template = squares(7)
   var herd = List.filled_by(30, i => template.grow(i + 1, min_size: min_size))
   for generation in 0..generations {
     herd = List.filled_by(30, i => {
@@ -131,7 +130,7 @@ fn herd_after(generations: Size, min_size: Size, has_fresh_blood: Bool = false) 
   herd
 }
 
-fn mean_size(herd: [Emblem]) -> Int { herd.sum(emblem => emblem.body_cells().size) / herd.size }
+fn mean_size(herd: [Emblem]) -> Int { herd.sum(size_of) / herd.size }
 
 test "a closed herd dwindles to specks, and later fills its template" {
   expect mean_size(herd_after(0, min_size: 0)) == 13
@@ -151,15 +150,14 @@ test "a smallest size and fresh blood keep a herd varied, and neither is enough 
 }
 
 test "with no solid cell, a symmetric body is bridged to its own image" {
-  drawing = "?????????\n".repeat(9)
-  (turned, plain) = (Template.parse(drawing, [:half_turn]), Template.parse(drawing))
+  (turned, plain) = (squares(9, [:half_turn]), squares(9))
   bodies = List.filled_by(1000, i => turned.grow(i + 1, fill: 0).body_cells())
   expect Set.of(bodies).size == 25 and bodies.map(cells => cells.size).max() == 32
   for seed in 1..=1000 { expect plain.grow(seed, fill: 0).body_cells().size == 1 }
 }
 
 test "with no solid cell, a low fill favors the top" {
-  template = Template.parse("????????\n".repeat(8))
+  template = squares(8)
   bodies = List.filled_by(1000, i => template.grow(i + 1, fill: 10, min_size: 8).body_cells())
   expect bodies.count(cells => cells.all(cell => cell.y < 4)) == 509
   expect bodies.count(cells => cells.all(cell => cell.y >= 4)) == 157

@@ -1,15 +1,10 @@
 // Tries rosters as a user would. The numbered cases are the owner's.
 
-import emblems { Cell, Clash, DifferentTemplates, Emblem, Roster, StartError, Template }
+import emblems { Clash, DifferentTemplates, Emblem, Roster, StartError, Template }
 
-fn bars() -> Template { Template.parse("#????") }
+import ./fixtures { bar, bars, combs, creatures, reloaded, row, size_of }
 
-// The distance between two bars is the difference in their lengths.
-fn bar(length: Size) -> Emblem {
-  bars().restore(List.filled_by(length, x => Cell { x, y: 0 }))
-}
-
-fn lengths(list: [Emblem]) -> List<Int> { list.map(emblem => emblem.body_cells().size) }
+fn lengths(list: [Emblem]) -> List<Int> { list.map(size_of) }
 
 fn bar_roster(min_distance: Size, reserved: [Size] = [], members: [Size] = []) -> Roster {
   Roster.start(bars(), min_distance, reserved.map(bar), members.map(bar))
@@ -118,11 +113,6 @@ test "case 4: an emblem of another template can't be removed or retired" {
   expect roster == bar_roster(1, members: [1, 2, 3, 4, 5])
 }
 
-const creature = ".a?????a.\n??#####??\n?#D###D#?\n???###???\n.??aAa??.\n.?#...#?."
-
-fn creatures() -> Template { Template.parse(creature, [:left_right]) }
-fn combs() -> Template { Template.parse("?????\n#####\n?????") }
-
 test "case 2: growing keeps clear of the reserved emblems" {
   var roster = bar_roster(2, reserved: [1, 2])
   newcomers = roster.grow(3, seed: 1)
@@ -155,7 +145,7 @@ test "case 7: a second seed's emblems keep clear of the first's" {
 
 test "a roster that holds nothing grows exactly the set for the same numbers" {
   (min_distance, fill, patience) = (each(0, 1, 3), each(10, 80), each(1, 2, 5))
-  (template, min_size) = (each(bars(), combs()), each(0, 3, 8))
+  (template, min_size) = (each(bars(), combs(5)), each(0, 3, 8))
   for seed in 0..10 {
     var roster = Roster.start(template, min_distance)
     expect roster.grow(12, seed, fill, patience, min_size)
@@ -170,19 +160,12 @@ test "by default a roster waits for 1000 misses" {
   expect roster.grow(2, seed, fill: 3).size == size
 }
 
-fn reloaded(roster: Roster) -> Roster {
-  template = roster.template
-  reserved = roster.reserved.map(emblem => template.restore(emblem.body_cells()))
-  members = roster.members.map(emblem => template.restore(emblem.body_cells()))
-  Roster.start(template, roster.min_distance, reserved, members)
-}
-
 test "growing again carries on, even with little patience and a reload in between" {
   (min_distance, fill, patience, first) = (each(1, 2, 3), each(15, 50), each(1, 2, 4), each(1, 5))
   min_size = each(0, 9)
   for seed in 0..10 {
     var at_once =
-      Roster.start(combs(), min_distance, reserved: combs().grow_set(2, 1, seed + 20, fill))
+      Roster.start(combs(5), min_distance, reserved: combs(5).grow_set(2, 1, seed + 20, fill))
     _ = at_once.grow(3, seed + 10, fill)
 
     var in_parts = copy at_once
@@ -224,14 +207,12 @@ test "case 5: a litter comes back short, and its mutation isn't raised" {
   expect empty.breed_litter(bar(3), bar(3), 5, seed: 1, mutation: 0) == [bar(3)]
 }
 
-fn row(y: Int) -> List<Cell> { List.filled_by(5, x => Cell { x, y }) }
-
 test "case 6: a litter starts with its seed's child, and is the same however it's asked for" {
-  (top, bottom) = (combs().restore(row(0) + row(1)), combs().restore(row(1) + row(2)))
-  var roster = Roster.start(combs(), 3), swapped = copy roster, in_parts = copy roster
+  (top, bottom) = (combs(5).restore(row(0, 5) + row(1, 5)), combs(5).restore(row(1, 5) + row(2, 5)))
+  var roster = Roster.start(combs(5), 3), swapped = copy roster, in_parts = copy roster
   litter = roster.breed_litter(top, bottom, 4, seed: 7)
   expect litter.size == 4 and litter[0] == top.breed(bottom, seed: 7)
-  for child in litter { expect row(1).all(cell => child.body_cells().has(cell)) }
+  for child in litter { expect row(1, 5).all(cell => child.body_cells().has(cell)) }
   expect swapped.breed_litter(bottom, top, 4, seed: 7) == litter
   expect in_parts.breed_litter(top, bottom, 1, seed: 7) == litter[..1]
   expect in_parts.breed_litter(top, bottom, 3, seed: 7) == litter[1..]
@@ -259,8 +240,8 @@ test "any litter starts with its seed's child, whichever parent is first" (
 }
 
 test "by default a litter has a mutation of 5, and waits for 1000 misses" {
-  bare = combs().restore(row(1))
-  var roster = Roster.start(combs(), 1), spelled_out = copy roster
+  bare = combs(5).restore(row(1, 5))
+  var roster = Roster.start(combs(5), 1), spelled_out = copy roster
   expect roster.breed_litter(bare, bare, 2000, seed: 1)
     == spelled_out.breed_litter(bare, bare, 2000, seed: 1, mutation: 5, patience: 1000)
 }
@@ -269,7 +250,7 @@ test "breeding again carries on, even with little patience and a reload in betwe
   (min_distance, mutation, patience, first) = (each(1, 2), each(0, 20), each(1, 2, 4), each(1, 5))
 
   // With no solid cell, the parents may share nothing.
-  template = each(combs(), Template.parse("????\n????\n????"))
+  template = each(combs(5), Template.parse("????\n????\n????"))
   min_size = each(0, 9)
   for seed in 0..10 {
     var at_once = Roster.start(template, min_distance)

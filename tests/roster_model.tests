@@ -1,6 +1,8 @@
 // Runs a roster beside a slow model of it, which is written from the ticket.
 
-import emblems { Clash, Emblem, Roster, Template }
+import emblems { Clash, Emblem, Roster }
+
+import ./fixtures { combs }
 
 data Model { min_distance: Int, reserved: List<Emblem>, members: List<Emblem> = [] }
 
@@ -37,7 +39,7 @@ type Steps = List<Step> where it.size <= 40
 type Seeds = List<Few> where it.size <= 4
 
 test "a roster agrees with a plain model" (min_distance: Few, reserved: Seeds, steps: Steps) {
-  template = Template.parse("????\n####\n????")
+  template = combs(4)
   var model = Model { min_distance, reserved: reserved.map(seed => template.grow(seed)) }
   var roster = Roster.start(template, min_distance, model.reserved)
   for step in steps {

@@ -5,6 +5,8 @@ import codec
 import emblems { Cell, Emblem, Roster, Symmetry, Template }
 import sha256
 
+import ./fixtures { combs, row }
+
 const dotted = "?????\n?#???\n??#??\n?????\n?????"
 const blank = "?????\n?????\n?????\n?????\n?????"
 
@@ -133,14 +135,13 @@ test topped_up_fingerprint {
 }
 
 test "a seed still gives the same litter" {
-  template = Template.parse("?????\n#####\n?????")
-  (top, bottom) = (template.restore(rows_from(0)), template.restore(rows_from(1)))
+  template = combs(5)
+  top = template.restore(row(0, 5) + row(1, 5))
+  bottom = template.restore(row(1, 5) + row(2, 5))
   var roster = Roster.start(template, min_distance: 3)
   expect roster.breed_litter(top, bottom, 4, seed: 7).map(shape)
     == ["...#./#####/...#.", "#.#../#####/.#..#", "###.#/#####/#..#.", ".##../#####/.####"]
 }
-
-fn rows_from(top: Int) -> List<Cell> { List.filled_by(10, i => Cell { x: i % 5, y: top + i / 5 }) }
 
 test "a symmetry still passes a smallest size for the same share of seeds" {
   template = Template.parse("???\n?#?\n???", [:left_right])
