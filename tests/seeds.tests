@@ -2,7 +2,7 @@
 // one of these tests fails, mend the code and leave the pin.
 
 import codec
-import emblems { Cell, Emblem, Roster, Symmetry, Template }
+import emblems { Cell, Emblem, Percent, Roster, Symmetry, Template }
 import sha256
 
 import ./fixtures { combs, row }
@@ -84,54 +84,60 @@ test "only a seed's low 64 bits count" (seed: Int, high: i32) {
 }
 
 // Hashes some hundreds of a drawing's pictures, which reach the ties that a few examples miss, such
-// as which cell a body is built around and which way a bridge goes.
-fn fingerprint(drawing: Str) -> Text {
-  var hash = sha256.Sha256.new()
-  var lists: List<List<Symmetry>> = [[], [:left_right, :top_bottom], [:left_right, :diagonal]]
+// as which cell a body is built around and which way a bridge goes. It tries no symmetry, these
+// pairs and each single one, with a seed for each.
+fn fingerprint<E>(
+  drawing: Str,
+  pairs: [List<Symmetry>],
+  pictures: fn(Template, Int) -> Text fails E,
+) -> Text {
+  var hash = sha256.Sha256.new(), lists: List<List<Symmetry>> = [[]]
+  lists.extend(pairs)
   for kind in Symmetry.all { lists.push([kind]) }
   for seed, symmetries in lists {
-    template = Template.parse(drawing, symmetries)
+    hash.add(pictures(Template.parse(drawing, symmetries), seed))
+  }
+
+  codec.hex(hash.digest()[..8])
+}
+
+// Prints each member, and then its child with the stranger at each mutation.
+fn families(members: [Emblem], stranger: Emblem, mutations: [Percent], min_size: Size) -> Text {
+  var text = ""
+  for i, member in members {
+    text.add("{member}")
+    for mutation in mutations { text.add("{member.breed(stranger, i, mutation, min_size)}") }
+  }
+
+  text
+}
+
+test "seeds still give the same hundreds of sets and children" {
+  (drawing, pin) = each(
+    (blank, "c0cb64ba58b36670"),
+    (dotted, "31bd904dcbe5fc9e"),
+    ("???????\n?a???a?\n??...??\n?d...d?\n??...??\n?a???a?\n???????", "a20f971c1a3d7c1e"),
+    ("#??????\n???????\n??.????\n???D???\n???????\n?aa??A?\n???????", "124bcbe63b30950f"),
+  )
+
+  pairs: List<List<Symmetry>> = [[:left_right, :top_bottom], [:left_right, :diagonal]]
+  expect pin == fingerprint(drawing, pairs, (template, seed) => {
+    var text = ""
     for fill in 0..=60 by 20 {
       members = template.grow_set(5, min_distance: 4, seed: seed, fill: fill, patience: 10)
-      stranger = template.grow(-seed - 1, fill)
-      for i, member in members {
-        hash.add("{member}{member.breed(stranger, i)}{member.breed(stranger, i, mutation: 40)}")
-      }
+      text.add(families(members, template.grow(-seed - 1, fill), [5, 40], min_size: 0))
     }
-  }
 
-  codec.hex(hash.digest()[..8])
+    text
+  })
 }
 
-test fingerprint {
-  blank  => "c0cb64ba58b36670"
-  dotted => "31bd904dcbe5fc9e"
-  "???????\n?a???a?\n??...??\n?d...d?\n??...??\n?a???a?\n???????" => "a20f971c1a3d7c1e"
-  "#??????\n???????\n??.????\n???D???\n???????\n?aa??A?\n???????" => "124bcbe63b30950f"
-}
-
-// The same for bodies that are topped up.
-fn topped_up_fingerprint(drawing: Str) -> Text {
-  var hash = sha256.Sha256.new()
-  var lists: List<List<Symmetry>> = [[], [:left_right, :diagonal]]
-  for kind in Symmetry.all { lists.push([kind]) }
-  for seed, symmetries in lists {
-    template = Template.parse(drawing, symmetries)
-    stranger = template.grow(-seed - 1)
-    for i, member in template.grow_set(5, 4, seed, fill: 20, patience: 10, min_size: 10) {
-      hash.add("{member}")
-      for mutation in [0, 5] {
-        hash.add("{member.breed(stranger, i, mutation, min_size: 16)}")
-      }
-    }
-  }
-
-  codec.hex(hash.digest()[..8])
-}
-
-test topped_up_fingerprint {
-  blank  => "524d40d2950f5d25"
-  dotted => "94cc4121ce091a50"
+test "seeds still give the same topped-up sets and children" {
+  (drawing, pin) = each((blank, "524d40d2950f5d25"), (dotted, "94cc4121ce091a50"))
+  expect pin == fingerprint(drawing, [[:left_right, :diagonal]], (template, seed) => {
+    members = template.grow_set(5, 4, seed, fill: 20, patience: 10, min_size: 10)
+    families(members, template.grow(-seed - 1), [0, 5], min_size: 16)
+  })
 }
 
 test "a seed still gives the same litter" {
