@@ -1,76 +1,12 @@
-// Runs copies of the README's examples, and checks the figures in its warnings.
+// Checks the figures in README.md. test/readme.sh runs its programs.
 
 import emblems { Cell, Emblem, Roster, Template }
-import json { Json }
 
 import ./fixtures { creatures, row, size_of, squares }
 
-// Returns none if this seed found no room. Each user has their own seed, which keeps this quick.
-fn new_avatar(edit roster: Roster, user_id: Int) -> Emblem? {
-  roster.grow(count: 1, seed: user_id).first()
-}
-
-type SavedBody = List<(Int, Int)>
-data SavedRoster is Json { min_distance: Size, reserved: List<SavedBody>, members: List<SavedBody> }
-
-fn save(roster: Roster) -> Text {
-  json.encode(SavedRoster {
-    min_distance: roster.min_distance,
-    reserved: roster.reserved.map(save_body),
-    members: roster.members.map(save_body),
-  })
-}
-
-fn load(template: Template, text: Str) -> Roster {
-  saved = json.decode<SavedRoster>(text)
-  reserved = saved.reserved.map(body => load_body(template, body))
-  members = saved.members.map(body => load_body(template, body))
-  Roster.start(template, saved.min_distance, reserved, members)
-}
-
-fn save_body(emblem: Emblem) -> SavedBody { emblem.body_cells().map(cell => (cell.x, cell.y)) }
-
-fn load_body(template: Template, body: SavedBody) -> Emblem {
-  template.restore(body.map(((x, y)) => Cell { x, y }))
-}
-
-test "users get avatars until there's no room, across a save and a load" {
-  template = Template.parse("?#?")
-  var roster = Roster.start(template, min_distance: 1)
-  for user_id in 1..=3 { expect new_avatar(edit roster, user_id) is not none }
-  expect roster.retire(roster.members[1])
-
-  var loaded = load(template, save(roster))
-  expect loaded == roster
-  expect new_avatar(edit loaded, 4) is some(avatar) and loaded.members == roster.members + [avatar]
-  expect new_avatar(edit loaded, 5) is none
-}
-
-const avatars = """
-  .a.......a.
-  .aa?????aa.
-  ..?#####?..
-  ??#######??
-  ??#D###D#??
-  .?#d###d#?.
-  ??#######??
-  .??#ddd#??.
-  ..??###??..
-  .aaaaAaaaa.
-  ..aaaaaaa..
-  """
-
-test "the example gives each of its first 1,000 users an avatar" {
-  var roster = Roster.start(Template.parse(avatars, [:left_right]), min_distance: 10)
-  for user_id in 1..=1000 {
-    _ = new_avatar(edit roster, user_id)
-    expect roster.members.size == user_id
-  }
-}
-
 fn users_turned_away(min_distance: Size, users: Size) -> List<Int> {
   var roster = Roster.start(creatures(), min_distance)
-  List.filled_by(users, i => i + 1).filter(user_id => new_avatar(edit roster, user_id) is none)
+  List.filled_by(users, i => i + 1).filter(user_id => roster.grow(1, seed: user_id).is_empty())
 }
 
 test "the first template holds few, and may have room after it has turned a user away" {
