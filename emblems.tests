@@ -1,5 +1,5 @@
 import ./helpers { is_beside, mask_of, model_has_symmetry, model_is_one_piece }
-import ./tests/fixtures { beetle, beetles, combs, creatures, fringes }
+import ./tests/fixtures { beetle, beetles, combs, fringes }
 
 // A template as its user wrote it, which the model judges bodies by.
 data Drawing { rows: List<Text>, symmetries: List<Symmetry> }
@@ -574,23 +574,4 @@ test "a large template with thousands of solid cells to join" {
   template = Template.parse(drawing, [:quarter_turn])
   child = template.grow(1, fill: 10).breed(template.grow(2), 3)
   expect template.restore(child.body_cells()) == child
-}
-
-// Users store seeds, so a change to these pictures would change their emblems too.
-test "the seeds in the README still give the same emblems" {
-  template = creatures()
-  child = template.grow(1).breed(template.grow(2), 3)
-  expect "{child}".lines() == [
-    "     .     ",
-    "  ...+...  ",
-    " .+++#+++. ",
-    ".#=@###@=#.",
-    " ..#=#=#.. ",
-    " .##.0.##. ",
-    "  .=...=.  ",
-    "   .   .   ",
-  ]
-
-  team = template.grow_set(count: 8, min_distance: 10, seed: 1)
-  expect team.size == 8 and team[0] == template.grow(1)
 }

@@ -186,7 +186,7 @@ test "retiring members doesn't stall their seed" {
 test "growing passes over what's reserved twice or retired, and a refusal names the first" {
   var roster = bar_roster(0, reserved: [1, 1], members: [2])
   expect roster.retire(bar(2))
-  expect lengths(roster.grow(9, seed: 1)) == [5, 3, 4]
+  expect lengths(roster.grow(9, seed: 1)).sorted() == [3, 4, 5]
   expect try_admit(edit roster, bar(1)) == with_reserved(1, distance: 0, position: 0)
   expect try_admit(edit roster, bar(2)) == with_reserved(2, distance: 0, position: 2)
 }

@@ -5,7 +5,7 @@ import codec
 import emblems { Cell, Emblem, Percent, Roster, Symmetry, Template }
 import sha256
 
-import ./fixtures { combs, row }
+import ./fixtures { bar, bars, combs, creatures, row }
 
 const dotted = "?????\n?#???\n??#??\n?????\n?????"
 const blank = "?????\n?????\n?????\n?????\n?????"
@@ -153,4 +153,40 @@ test "a symmetry still passes a smallest size for the same share of seeds" {
   template = Template.parse("???\n?#?\n???", [:left_right])
   sizes = List.filled_by(100, i => template.grow(i + 1, fill: 0, min_size: 2).body_cells().size)
   expect sizes.count(size => size == 3) == 52 and sizes.count(size => size == 2) == 48
+}
+
+test "the seeds in the README still give the same emblems" {
+  template = creatures()
+  child = template.grow(1).breed(template.grow(2), 3)
+  expect "{child}".lines() == [
+    "     .     ",
+    "  ...+...  ",
+    " .+++#+++. ",
+    ".#=@###@=#.",
+    " ..#=#=#.. ",
+    " .##.0.##. ",
+    "  .=...=.  ",
+    "   .   .   ",
+  ]
+
+  team = template.grow_set(count: 8, min_distance: 10, seed: 1)
+  expect team.size == 8 and team[0] == template.grow(1)
+}
+
+test "a seed still gives the same newcomers, past those that are reserved twice or retired" {
+  var roster = Roster.start(bars(), 0, reserved: [bar(1), bar(1)], members: [bar(2)])
+  expect roster.retire(bar(2))
+  expect roster.grow(9, seed: 1) == [bar(5), bar(3), bar(4)]
+}
+
+test "5,472 seeds still give the same newcomers, as they fill a roster" {
+  set_time_limit(120s)
+  var roster = Roster.start(creatures(), 1), checksum = 0
+  for seed in 1..=5472 {
+    newcomers = roster.grow(1, seed)
+    expect newcomers.size == 1
+    for byte in "{newcomers[0]}".bytes { checksum = (31 * checksum + byte) % 1_000_000_007 }
+  }
+
+  expect checksum == 878_173_985
 }
