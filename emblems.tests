@@ -1,4 +1,4 @@
-import ./helpers { is_beside, mask_of, model_has_symmetry, model_is_one_piece }
+import ./helpers { cells_of, grid, is_beside, model_image, model_is_one_piece }
 import ./tests/fixtures { beetle, beetles, combs, fringes }
 
 // A template as its user wrote it, which the model judges bodies by.
@@ -6,22 +6,29 @@ data Drawing { rows: List<Text>, symmetries: List<Symmetry> }
 
 fn Drawing.parse(self) -> Template { Template.parse(@rows.join("\n"), @symmetries) }
 
-fn Drawing.allows(self, body: Mask) -> Bool {
-  @matches_marks(body) and @matches_symmetries(body) and model_is_one_piece(body.cells())
+fn Drawing.grid(self) -> List<Cell> { grid(@rows[0].size, @rows.size) }
+
+// The models take a body as its cells, in reading order.
+fn Drawing.allows(self, body: [Cell]) -> Bool {
+  @matches_marks(body) and @matches_symmetries(body) and model_is_one_piece(body)
 }
 
-fn Drawing.matches_marks(self, body: Mask) -> Bool {
-  for y, row in @rows {
-    for x, mark in row.bytes {
-      if mark != '?' and body.has(Cell { x, y }) != (mark == '#') { return false }
-    }
-  }
-
-  true
+fn Drawing.matches_marks(self, body: [Cell]) -> Bool {
+  @grid().all(cell => {
+    mark = @rows[cell.y][cell.x]
+    mark == '?' or body.has(cell) == (mark == '#')
+  })
 }
 
-fn Drawing.matches_symmetries(self, body: Mask) -> Bool {
-  @symmetries.all(kind => model_has_symmetry(body, kind))
+fn Drawing.matches_symmetries(self, body: [Cell]) -> Bool {
+  @symmetries.all(kind => model_image(body, @rows[0].size, @rows.size, kind) == body)
+}
+
+// These cells, and all that the symmetries pair them with.
+fn Drawing.with_twins(self, cells: [Cell]) -> List<Cell> {
+  images = @symmetries.flat_map(kind => model_image(cells, @rows[0].size, @rows.size, kind))
+  more = @grid().filter(cell => cells.has(cell) or images.has(cell))
+  if more == cells { more } else { @with_twins(more) }
 }
 
 // Draws a template of up to this size, which may be impossible. A third of them have no solid cell.
@@ -50,20 +57,20 @@ fn sample_drawings(count: Size) -> List<Drawing> {
   drawings
 }
 
-fn every_mask(width: Size, height: Size) -> List<Mask> {
-  List.filled_by(1 << (width * height), bits => {
-    Mask.of(width, height, cell => (bits >> (cell.y * width + cell.x)) & 1 == 1)
+// Every choice of the grid's cells, whether or not it's a body.
+fn Drawing.every_choice(self) -> List<List<Cell>> {
+  (cells, width) = (@grid(), @rows[0].size)
+  List.filled_by(1 << cells.size, bits => {
+    cells.filter(cell => (bits >> (cell.y * width + cell.x)) & 1 == 1)
   })
 }
 
-fn Drawing.every_body(self) -> List<Mask> {
-  every_mask(@rows[0].size, @rows.size).filter(body => @allows(body))
-}
+fn Drawing.every_body(self) -> List<List<Cell>> { @every_choice().filter(body => @allows(body)) }
 
 test "every body is one piece that obeys the drawing and its symmetries" {
   fill = each(0, 20, 50, 100)
   for seed, drawing in sample_drawings(500) {
-    expect drawing.allows(drawing.parse().grow(seed, fill).body)
+    expect drawing.allows(drawing.parse().grow(seed, fill).body_cells())
   }
 }
 
@@ -71,28 +78,25 @@ test "every body is one piece that obeys the drawing and its symmetries" {
 // take the open cells, and those that are favored come first.
 fn Drawing.every_top_up(
   self,
-  start: Mask,
+  start: [Cell],
   min_size: Size,
   open: [Cell],
   favored: [Cell] = [],
-) -> List<Mask> {
-  var unfinished: List<Mask> = [start], finished = List<Mask>(), seen = Set<List<Cell>>()
+) -> Set<List<Cell>> {
+  var unfinished: List<List<Cell>> = [copy start]
+  var finished = Set<List<Cell>>(), seen = Set<List<Cell>>()
   while unfinished.pop() is some(body) {
-    cells = body.cells()
-    if seen.has(cells) { continue }
-    seen.add(cells)
+    if seen.has(body) { continue }
+    seen.add(body)
 
-    var options = open.filter(cell => not cells.has(cell) and is_beside(cell, cells))
+    var options = open.filter(cell => not body.has(cell) and is_beside(cell, body))
     if options.any(cell => favored.has(cell)) { options.retain(cell => favored.has(cell)) }
-    if cells.size >= min_size or options.is_empty() {
-      finished.push(body)
+    if body.size >= min_size or options.is_empty() {
+      finished.add(body)
       continue
     }
 
-    for next in options {
-      larger = Mask.of(body.width, body.height, cell => cell == next or body.has(cell))
-      unfinished.push(symmetry.with_twins(larger, @symmetries))
-    }
+    for next in options { unfinished.push(@with_twins(body + [next])) }
   }
 
   finished
@@ -105,8 +109,8 @@ test "a small emblem is topped up in a way that a plain model allows" {
     drawing = random_drawing(3, edit rng)
     template = drawing.parse() catch _ { continue }
     open = template.grow(1, fill: 100).body_cells()
-    outcomes = drawing.every_top_up(template.grow(seed, fill).body, min_size, open)
-    expect outcomes.has(template.grow(seed, fill, min_size).body)
+    outcomes = drawing.every_top_up(template.grow(seed, fill).body_cells(), min_size, open)
+    expect outcomes.has(template.grow(seed, fill, min_size).body_cells())
   }
 }
 
@@ -118,8 +122,8 @@ test "every way to top up a body is taken by some seed" {
 
   template = drawing.parse()
   grown = Set.of(List.filled_by(1000, seed => template.grow(seed, 0, min_size: 4).body_cells()))
-  outcomes = drawing.every_top_up(mask_of(".../.#./..."), 4, mask_of("###/###/###").cells())
-  expect grown == Set.of(outcomes.map(body => body.cells()))
+  outcomes = drawing.every_top_up(cells_of(".../.#./..."), 4, drawing.grid())
+  expect grown == outcomes
 }
 
 test "a topped-up emblem obeys the drawing, and is small only if the template is" {
@@ -127,8 +131,10 @@ test "a topped-up emblem obeys the drawing, and is small only if the template is
   for seed, drawing in sample_drawings(200) {
     template = drawing.parse()
     emblem = template.grow(seed, fill, min_size)
-    expect drawing.allows(emblem.body) and emblem.body.has_all(template.grow(seed, fill).body)
-    expect emblem.body_cells().size >= min_size or emblem == template.grow(1, fill: 100)
+    cells = emblem.body_cells()
+    expect drawing.allows(cells)
+    expect template.grow(seed, fill).body_cells().all(cell => cells.has(cell))
+    expect cells.size >= min_size or emblem == template.grow(1, fill: 100)
   }
 }
 
@@ -136,7 +142,6 @@ test "a template is refused only if no body obeys it" {
   var rng = random.new(2)
   for _ in 0..400 {
     drawing = random_drawing(3, edit rng)
-    masks = every_mask(drawing.rows[0].size, drawing.rows.size)
     is_accepted = {
       _ = drawing.parse()
       true
@@ -144,7 +149,7 @@ test "a template is refused only if no body obeys it" {
       false
     }
 
-    expect is_accepted == masks.any(body => drawing.allows(body))
+    expect is_accepted == drawing.every_choice().any(body => drawing.allows(body))
   }
 }
 
@@ -152,10 +157,8 @@ test "a fill of 100 gives the largest body that obeys the drawing, or the first 
   var rng = random.new(3)
   for _ in 0..200 {
     drawing = random_drawing(3, edit rng)
-    largest = drawing.every_body()
-        .map(body => body.cells())
-        .min_by(cells => (-cells.size, cells[0].y, cells[0].x))
-      else continue
+    largest =
+      drawing.every_body().min_by(cells => (-cells.size, cells[0].y, cells[0].x)) else continue
     expect drawing.parse().grow(1, fill: 100).body_cells() == largest
   }
 }
@@ -164,7 +167,7 @@ test "every body that obeys a drawing is grown by some seed" {
   drawing = Drawing { rows: ["???", each("?#?", "???"), "???"], symmetries: [each(Symmetry.all)] }
   template = drawing.parse()
   grown = Set.of(List.filled_by(1000, seed => template.grow(seed).body_cells()))
-  expect grown == Set.of(drawing.every_body().map(body => body.cells()))
+  expect grown == Set.of(drawing.every_body())
 }
 
 test "a cell that has twins is no likelier to be tried" {
@@ -175,8 +178,8 @@ test "a cell that has twins is no likelier to be tried" {
 
 test "a fill of 0 adds only bridges, and one of 100 adds every cell" {
   template = Template.parse("#.#\n???\n???", [:left_right])
-  expect template.grow(each(0..5), fill: 0).body == mask_of("#.#/###/...")
-  expect template.grow(1, fill: 100).body == mask_of("#.#/###/###")
+  expect template.grow(each(0..5), fill: 0).body_cells() == cells_of("#.#/###/...")
+  expect template.grow(1, fill: 100).body_cells() == cells_of("#.#/###/###")
 }
 
 test "specks are removed, and not bridged to" {
@@ -191,7 +194,7 @@ test "with no solid cell, the largest piece is kept" {
 
 test "a ring has to close before it can be symmetric" {
   template = Template.parse("???\n?.?\n???", [each(:half_turn, :quarter_turn)])
-  expect template.grow(each(0..5), fill: 0).body == mask_of("###/#.#/###")
+  expect template.grow(each(0..5), fill: 0).body_cells() == cells_of("###/#.#/###")
 }
 
 test "any seed gives the same emblem each time" (seed: i128) {
@@ -219,7 +222,7 @@ test "the picture shows the body, and an outline on every cell beside it" {
 
 test "an emblem is lit from where its caller says" {
   emblem = Template.parse("###\n###\n###").grow(1)
-  top_rows = Light.all.map(light => picture.as_text(emblem.roles(light)[1..2]))
+  top_rows = Light.all.map(light => emblem.roles(light)[1].map(role => "{role.letter}").join(""))
   expect top_rows == [".+++.", ".++#.", ".#++.", ".###."]
 }
 
@@ -237,10 +240,10 @@ test "every generation keeps what its parents share, and obeys the drawing" {
     for generation in 0..3 {
       child = mother.breed(father, seed + generation, mutation, min_size)
       cells = child.body_cells()
-      expect drawing.allows(child.body)
-      expect mother.body_cells().all(cell => cells.has(cell) or not father.body.has(cell))
+      expect drawing.allows(child.body_cells())
+      expect mother.body_cells().all(cell => cells.has(cell) or not father.body_cells().has(cell))
       if mutation == 0 {
-        expect cells.all(cell => mother.body.has(cell) or father.body.has(cell))
+        expect cells.all(cell => mother.body_cells().has(cell) or father.body_cells().has(cell))
       }
 
       (mother, father) = (father, child)
@@ -259,15 +262,16 @@ test "a small child is topped up in a way that a plain model allows" {
     open = if mutation == 0 { inherited } else { template.grow(1, fill: 100).body_cells() }
     plain = mother.breed(father, seed, mutation)
     child = mother.breed(father, seed, mutation, min_size)
-    expect drawing.every_top_up(plain.body, min_size, open, inherited).has(child.body)
+    expect drawing.every_top_up(plain.body_cells(), min_size, open, inherited)
+      .has(child.body_cells())
     expect child == father.breed(mother, seed, mutation, min_size)
   }
 }
 
 test "parents that share no cell still have a child" {
   template = Template.parse("?????")
-  mother = Emblem { body: mask_of("#...."), template }
-  father = Emblem { body: mask_of("....#"), template }
+  mother = template.restore(cells_of("#...."))
+  father = template.restore(cells_of("....#"))
   expect [mother, father].has(mother.breed(father, each(0..20), mutation: 0))
 }
 
@@ -275,8 +279,8 @@ test "a child takes about half of each parent's own cells, even with a parent's 
   (mother, father) = (fringes().grow(1), fringes().grow(2))
   child = mother.breed(father, each(1, 2, 3))
   for (parent, other) in [(mother, father), (father, mother)] {
-    own = parent.body_cells().filter(cell => not other.body.has(cell))
-    expect 30 <= 100 * own.count(cell => child.body.has(cell)) / own.size <= 70
+    own = parent.body_cells().filter(cell => not other.body_cells().has(cell))
+    expect 30 <= 100 * own.count(cell => child.body_cells().has(cell)) / own.size <= 70
   }
 }
 
@@ -316,7 +320,7 @@ test "the members of a set are distinct, and as far apart as requested" {
     members = drawing.parse().grow_set(6, min_distance, seed, patience: 20)
     expect 1 <= members.size <= 6
     for j, member in members {
-      expect drawing.allows(member.body)
+      expect drawing.allows(member.body_cells())
       for earlier in members[..j] {
         expect earlier != member and model_distance(earlier, member) >= min_distance
         expect member.distance(earlier) == model_distance(earlier, member)
@@ -468,29 +472,29 @@ test "a saved child comes back the same" (a: Int, b: Int, seed: Int) {
 test "just the bodies that obey the drawing are restored" {
   drawing = Drawing { rows: [each("???", "?#?"), "?.?", "???"], symmetries: [:left_right] }
   template = drawing.parse()
-  for body in every_mask(3, 3) {
+  for body in drawing.every_choice() {
     if drawing.allows(body) {
-      expect template.restore(body.cells()).body == body
+      expect template.restore(body).body_cells() == body
     } else {
-      expect template.restore(body.cells()) fails InvalidBody {}
+      expect template.restore(body) fails InvalidBody {}
     }
   }
 }
 
 test "with no solid cell, a body outside the chosen area isn't restored" {
   template = Template.parse("?.??")
-  expect template.restore([Cell { x: 2, y: 0 }]).body == mask_of("..#.")
+  expect template.restore([Cell { x: 2, y: 0 }]).body_cells() == cells_of("..#.")
   expect template.restore([Cell { x: 0, y: 0 }]) fails InvalidBody {}
 }
 
 // The message that restore gives for a body, or none if it accepts it.
-fn refusal_of(template: Template, body: Mask) -> Text? {
-  _ = template.restore(body.cells()) catch e { return "{e}" }
+fn refusal_of(template: Template, body: [Cell]) -> Text? {
+  _ = template.restore(body) catch e { return "{e}" }
   none
 }
 
 test "a body that's only in the wrong area is told so" {
-  expect refusal_of(Template.parse("???.???"), mask_of("....###")) is some(message)
+  expect refusal_of(Template.parse("???.???"), cells_of("....###")) is some(message)
     and message.contains("area")
 }
 
@@ -499,13 +503,13 @@ test "a refused body is told of a rule that it does break" {
   for _ in 0..200 {
     drawing = random_drawing(3, edit rng)
     template = drawing.parse() catch _ { continue }
-    area = template.grow(1, fill: 100).body
-    for body in every_mask(area.width, area.height) {
+    area = template.grow(1, fill: 100).body_cells()
+    for body in drawing.every_choice() {
       message = refusal_of(template, body) else continue
-      expect (message.contains("one piece") and not model_is_one_piece(body.cells()))
+      expect (message.contains("one piece") and not model_is_one_piece(body))
         or (message.contains("obeys the template") and not drawing.matches_marks(body))
         or (message.contains("symmetries") and not drawing.matches_symmetries(body))
-        or (message.contains("area") and not area.has_all(body))
+        or (message.contains("area") and not body.all(cell => area.has(cell)))
     }
   }
 }
@@ -518,8 +522,8 @@ fn Drawing.has_fault(self, error: TemplateError) -> Bool {
     :unknown_mark(cell) => @rows[cell.y][cell.x] is not '.' | '#' | '?'
     :not_square(kind) => @symmetries.has(kind) and kind.needs_square and width != height
     :breaks_symmetry(cell) => {
-      twins = symmetry.with_twins(Mask.of(width, height, other => other == cell), @symmetries)
-      @rows[cell.y][cell.x] == '#' and twins.cells().any(twin => @rows[twin.y][twin.x] == '.')
+      twins = @with_twins([cell])
+      @rows[cell.y][cell.x] == '#' and twins.any(twin => @rows[twin.y][twin.x] == '.')
     }
     // parse's claims say that such a drawing is refused only if no body obeys it.
     :no_connected_body => {

@@ -1,4 +1,4 @@
-import ./helpers { mask_of, model_has_symmetry }
+import ./helpers { mask_of, model_image }
 
 fn twins_of_one_cell(symmetries: [Symmetry]) -> Mask {
   with_twins(mask_of(".#../..../..../...."), symmetries)
@@ -18,6 +18,10 @@ test "symmetries combine" {
   expect twins_of_one_cell([:left_right, :top_bottom]) == mask_of(".##./..../..../.##.")
   expect twins_of_one_cell([:left_right, :diagonal]) == mask_of(".##./#..#/#..#/.##.")
   expect twins_of_one_cell(Symmetry.all) == mask_of(".##./#..#/#..#/.##.")
+}
+
+fn model_has_symmetry(mask: Mask, kind: Symmetry) -> Bool {
+  model_image(mask.cells(), mask.width, mask.height, kind) == mask.cells()
 }
 
 test "symmetry agrees with flipping the rows" (rows: [[Bool; 3]; 3], symmetries: List<Symmetry>) {
