@@ -1,106 +1,6 @@
-import ./helpers { cells_of, grid, is_beside, model_image, model_is_one_piece }
+import ./helpers { cells_of, model_is_one_piece }
 import ./tests/fixtures { beetle, beetles, combs, fringes }
-
-// A template as its user wrote it, which the model judges bodies by.
-data Drawing { rows: List<Text>, symmetries: List<Symmetry> }
-
-fn Drawing.parse(self) -> Template { Template.parse(@rows.join("\n"), @symmetries) }
-
-fn Drawing.grid(self) -> List<Cell> { grid(@rows[0].size, @rows.size) }
-
-// The models take a body as its cells, in reading order.
-fn Drawing.allows(self, body: [Cell]) -> Bool {
-  @matches_marks(body) and @matches_symmetries(body) and model_is_one_piece(body)
-}
-
-fn Drawing.matches_marks(self, body: [Cell]) -> Bool {
-  @grid().all(cell => {
-    mark = @rows[cell.y][cell.x]
-    mark == '?' or body.has(cell) == (mark == '#')
-  })
-}
-
-fn Drawing.matches_symmetries(self, body: [Cell]) -> Bool {
-  @symmetries.all(kind => model_image(body, @rows[0].size, @rows.size, kind) == body)
-}
-
-// These cells, and all that the symmetries pair them with.
-fn Drawing.with_twins(self, cells: [Cell]) -> List<Cell> {
-  images = @symmetries.flat_map(kind => model_image(cells, @rows[0].size, @rows.size, kind))
-  more = @grid().filter(cell => cells.has(cell) or images.has(cell))
-  if more == cells { more } else { @with_twins(more) }
-}
-
-// Draws a template of up to this size, which may be impossible. A third of them have no solid cell.
-fn random_drawing(largest: Int, edit rng: random.Rng) -> Drawing {
-  symmetries = rng.sample(Symmetry.all, rng.below(3))
-  width = rng.between(1, largest)
-  height = if symmetries.any(kind => kind.needs_square) { width } else { rng.between(1, largest) }
-  marks = ["????????.", "????????????#.", "???#"][rng.below(3)]
-  var rows = List<Text>.filled(height, "")
-  for edit row in rows {
-    for _ in 0..width { row.push(marks[rng.below(marks.size)]) }
-  }
-
-  Drawing { rows, symmetries }
-}
-
-// Returns templates that have a body.
-fn sample_drawings(count: Size) -> List<Drawing> {
-  var rng = random.new(1), drawings = List<Drawing>()
-  while drawings.size < count {
-    drawing = random_drawing(8, edit rng)
-    _ = drawing.parse() catch _ { continue }
-    drawings.push(drawing)
-  }
-
-  drawings
-}
-
-// Every choice of the grid's cells, whether or not it's a body.
-fn Drawing.every_choice(self) -> List<List<Cell>> {
-  (cells, width) = (@grid(), @rows[0].size)
-  List.filled_by(1 << cells.size, bits => {
-    cells.filter(cell => (bits >> (cell.y * width + cell.x)) & 1 == 1)
-  })
-}
-
-fn Drawing.every_body(self) -> List<List<Cell>> { @every_choice().filter(body => @allows(body)) }
-
-test "every body is one piece that obeys the drawing and its symmetries" {
-  fill = each(0, 20, 50, 100)
-  for seed, drawing in sample_drawings(500) {
-    expect drawing.allows(drawing.parse().grow(seed, fill).body_cells())
-  }
-}
-
-// Every body that topping up could give by the ticket's words, whatever the seed decides. It may
-// take the open cells, and those that are favored come first.
-fn Drawing.every_top_up(
-  self,
-  start: [Cell],
-  min_size: Size,
-  open: [Cell],
-  favored: [Cell] = [],
-) -> Set<List<Cell>> {
-  var unfinished: List<List<Cell>> = [copy start]
-  var finished = Set<List<Cell>>(), seen = Set<List<Cell>>()
-  while unfinished.pop() is some(body) {
-    if seen.has(body) { continue }
-    seen.add(body)
-
-    var options = open.filter(cell => not body.has(cell) and is_beside(cell, body))
-    if options.any(cell => favored.has(cell)) { options.retain(cell => favored.has(cell)) }
-    if body.size >= min_size or options.is_empty() {
-      finished.add(body)
-      continue
-    }
-
-    for next in options { unfinished.push(@with_twins(body + [next])) }
-  }
-
-  finished
-}
+import ./tests/models { Drawing, model_distance, random_drawing, sample_drawings }
 
 test "a small emblem is topped up in a way that a plain model allows" {
   (fill, min_size) = (each(0, 40), each(1, 3, 6, 20))
@@ -136,100 +36,6 @@ test "a topped-up emblem obeys the drawing, and is small only if the template is
     expect template.grow(seed, fill).body_cells().all(cell => cells.has(cell))
     expect cells.size >= min_size or emblem == template.grow(1, fill: 100)
   }
-}
-
-test "a template is refused only if no body obeys it" {
-  var rng = random.new(2)
-  for _ in 0..400 {
-    drawing = random_drawing(3, edit rng)
-    is_accepted = {
-      _ = drawing.parse()
-      true
-    } catch _ {
-      false
-    }
-
-    expect is_accepted == drawing.every_choice().any(body => drawing.allows(body))
-  }
-}
-
-test "a fill of 100 gives the largest body that obeys the drawing, or the first on a tie" {
-  var rng = random.new(3)
-  for _ in 0..200 {
-    drawing = random_drawing(3, edit rng)
-    largest =
-      drawing.every_body().min_by(cells => (-cells.size, cells[0].y, cells[0].x)) else continue
-    expect drawing.parse().grow(1, fill: 100).body_cells() == largest
-  }
-}
-
-test "every body that obeys a drawing is grown by some seed" {
-  drawing = Drawing { rows: ["???", each("?#?", "???"), "???"], symmetries: [each(Symmetry.all)] }
-  template = drawing.parse()
-  grown = Set.of(List.filled_by(1000, seed => template.grow(seed).body_cells()))
-  expect grown == Set.of(drawing.every_body())
-}
-
-test "a cell that has twins is no likelier to be tried" {
-  template = combs(800, [:left_right, :top_bottom])
-  teeth = template.grow(1, fill: 30).body_cells().size - 800
-  expect 23 <= 100 * teeth / 1600 <= 37
-}
-
-test "a fill of 0 adds only bridges, and one of 100 adds every cell" {
-  template = Template.parse("#.#\n???\n???", [:left_right])
-  expect template.grow(each(0..5), fill: 0).body_cells() == cells_of("#.#/###/...")
-  expect template.grow(1, fill: 100).body_cells() == cells_of("#.#/###/###")
-}
-
-test "specks are removed, and not bridged to" {
-  template = Template.parse("#" + "?".repeat(60))
-  expect template.grow(each(0..20)).body_cells().size < 15
-}
-
-test "with no solid cell, the largest piece is kept" {
-  template = Template.parse("?".repeat(200))
-  expect template.grow(each(0..20)).body_cells().size >= 4
-}
-
-test "a ring has to close before it can be symmetric" {
-  template = Template.parse("???\n?.?\n???", [each(:half_turn, :quarter_turn)])
-  expect template.grow(each(0..5), fill: 0).body_cells() == cells_of("###/#.#/###")
-}
-
-test "any seed gives the same emblem each time" (seed: i128) {
-  expect beetles().grow(seed) == beetles().grow(seed)
-}
-
-test "different seeds mostly give different emblems" {
-  template = beetles()
-  expect Set.of(List.filled_by(100, seed => template.grow(seed).body_cells())).size >= 95
-}
-
-test "the picture shows the body, and an outline on every cell beside it" {
-  for seed, drawing in sample_drawings(100) {
-    emblem = drawing.parse().grow(seed)
-    cells = emblem.body_cells()
-    for y, row in emblem.roles(Light.all[seed % Light.all.size]) {
-      for x, role in row {
-        cell = Cell { x: x - 1, y: y - 1 }
-        expect role.is_body == cells.has(cell)
-        expect (role is :outline) == (not cells.has(cell) and is_beside(cell, cells))
-      }
-    }
-  }
-}
-
-test "an emblem is lit from where its caller says" {
-  emblem = Template.parse("###\n###\n###").grow(1)
-  top_rows = Light.all.map(light => emblem.roles(light)[1].map(role => "{role.letter}").join(""))
-  expect top_rows == [".+++.", ".++#.", ".#++.", ".###."]
-}
-
-test "a mirror applies to the shape, and not to the colors" (seed: i128, fill: Percent) {
-  emblem = Template.parse("D#?", [:left_right]).grow(seed, fill)
-  expect emblem.body_cells().size == 3
-  expect emblem.roles(:flat)[1] == [:outline, :detail, :main, :main, :outline]
 }
 
 test "every generation keeps what its parents share, and obeys the drawing" {
@@ -299,19 +105,6 @@ test "a seed gives the same child, whichever parent is first" (a: Int, b: Int, s
 test "emblems of different templates can't breed" {
   stranger = Template.parse(each("#", beetle)).grow(1)
   expect beetles().grow(1).breed(stranger, 1) fails DifferentTemplates {}
-}
-
-test "templates differ if a color or a listed symmetry does, even with the same bodies" {
-  expect Template.parse("#?") != Template.parse("#a")
-  expect Template.parse("#") != Template.parse("#", [:left_right])
-  expect Template.parse("#?")
-    .grow(1)
-    .breed(Template.parse("#a").grow(1), 1) fails DifferentTemplates {}
-}
-
-fn model_distance(a: Emblem, b: Emblem) -> Int {
-  (ours, theirs) = (Set.of(a.body_cells()), Set.of(b.body_cells()))
-  ours.union(theirs).size - ours.intersection(theirs).size
 }
 
 test "the members of a set are distinct, and as far apart as requested" {
@@ -514,44 +307,6 @@ test "a refused body is told of a rule that it does break" {
   }
 }
 
-// Whether what an error says is true of the drawing.
-fn Drawing.has_fault(self, error: TemplateError) -> Bool {
-  (width, height) = (@rows[0].size, @rows.size)
-  match error {
-    :uneven_row(y) => @rows.find_where(row => row.size != width) == y
-    :unknown_mark(cell) => @rows[cell.y][cell.x] is not '.' | '#' | '?'
-    :not_square(kind) => @symmetries.has(kind) and kind.needs_square and width != height
-    :breaks_symmetry(cell) => {
-      twins = @with_twins([cell])
-      @rows[cell.y][cell.x] == '#' and twins.any(twin => @rows[twin.y][twin.x] == '.')
-    }
-    // parse's claims say that such a drawing is refused only if no body obeys it.
-    :no_connected_body => {
-      @rows.all(row => row.size == width and not row.has('x'))
-        and (width == height or not @symmetries.any(kind => kind.needs_square))
-    }
-  }
-}
-
-test "a refused drawing is told of a fault that it has, and where" {
-  var rng = random.new(5)
-  for _ in 0..2000 {
-    var drawing = random_drawing(8, edit rng)
-    y = rng.below(drawing.rows.size)
-    match rng.below(4) {
-      0 => drawing.rows[y].push('?')
-      1 => drawing.rows[y].insert(rng.below(drawing.rows[y].size), "x")
-      2 => drawing.symmetries.extend(rng.sample(Symmetry.all, 1))
-      else => {}
-    }
-
-    _ = drawing.parse() catch e {
-      expect drawing.has_fault(e)
-      continue
-    }
-  }
-}
-
 fn message_of<T, E: Shown>(call: fn() -> T fails E) -> Text? {
   _ = call() catch e { return "{e}" }
   none
@@ -570,12 +325,4 @@ test "a refused drawing, body or mate is told why in words" {
 test "a cell that's off the grid is refused" {
   stray = Cell { x: each(-1, 1, Int.min_value(), Int.max_value()), y: 0 }
   expect Template.parse("#").restore([Cell { x: 0, y: 0 }, stray]) fails InvalidBody {}
-}
-
-test "a large template with thousands of solid cells to join" {
-  dotted = "#???".repeat(50) + "#\n"
-  drawing = (dotted + ("?".repeat(201) + "\n").repeat(3)).repeat(50) + dotted
-  template = Template.parse(drawing, [:quarter_turn])
-  child = template.grow(1, fill: 10).breed(template.grow(2), 3)
-  expect template.restore(child.body_cells()) == child
 }
