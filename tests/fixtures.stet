@@ -51,3 +51,9 @@ pub fn reloaded(roster: Roster) -> Roster {
   members = roster.members.map(emblem => template.restore(emblem.body_cells()))
   Roster.start(template, roster.min_distance, reserved, members)
 }
+
+// What a call's failure says, or none if it succeeds.
+pub fn message_of<T, E: Shown>(call: fn() -> T fails E) -> Text? {
+  _ = call() catch e { return "{e}" }
+  none
+}

@@ -1,8 +1,11 @@
-// Asks for a smallest size as a user would. The numbered cases are the owner's.
+// Topping up a body to a smallest size, in each call that takes one.
 
-import emblems { Cell, Emblem, Roster, Template }
+import emblems { Cell, Emblem, Roster, Symmetry, Template }
+import random
 
+import ../helpers { cells_of }
 import ./fixtures { bar, bars, row, size_of, squares }
+import ./models { Drawing, random_drawing, sample_drawings }
 
 fn added_cells(before: Emblem, after: Emblem) -> List<Cell> {
   after.body_cells().filter(cell => not before.body_cells().has(cell))
@@ -135,5 +138,58 @@ test "a herd doesn't shrink over the generations" {
     })
 
     expect herd.all(member => size_of(member) >= 13)
+  }
+}
+
+test "a small emblem is topped up in a way that a plain model allows" {
+  (fill, min_size) = (each(0, 40), each(1, 3, 6, 20))
+  var rng = random.new(6)
+  for seed in 0..150 {
+    drawing = random_drawing(3, edit rng)
+    template = drawing.parse() catch _ { continue }
+    open = template.grow(1, fill: 100).body_cells()
+    outcomes = drawing.every_top_up(template.grow(seed, fill).body_cells(), min_size, open)
+    expect outcomes.has(template.grow(seed, fill, min_size).body_cells())
+  }
+}
+
+test "every way to top up a body is taken by some seed" {
+  drawing = Drawing {
+    rows: ["???", "?#?", "???"],
+    symmetries: Symmetry.all.first_items(each(0, 1)),
+  }
+
+  template = drawing.parse()
+  grown = Set.of(List.filled_by(1000, seed => template.grow(seed, 0, min_size: 4).body_cells()))
+  outcomes = drawing.every_top_up(cells_of(".../.#./..."), 4, drawing.grid())
+  expect grown == outcomes
+}
+
+test "a topped-up emblem obeys the drawing, and is small only if the template is" {
+  (fill, min_size) = (each(0, 40), each(4, 20, 100))
+  for seed, drawing in sample_drawings(200) {
+    template = drawing.parse()
+    emblem = template.grow(seed, fill, min_size)
+    cells = emblem.body_cells()
+    expect drawing.allows(cells)
+    expect template.grow(seed, fill).body_cells().all(cell => cells.has(cell))
+    expect cells.size >= min_size or emblem == template.grow(1, fill: 100)
+  }
+}
+
+test "a small child is topped up in a way that a plain model allows" {
+  (mutation, min_size) = (each(0, 5), each(2, 4, 6, 20))
+  var rng = random.new(7)
+  for seed in 0..150 {
+    drawing = random_drawing(3, edit rng)
+    template = drawing.parse() catch _ { continue }
+    (mother, father) = (template.grow(seed, fill: 20), template.grow(-seed - 1))
+    inherited = mother.body_cells() + father.body_cells()
+    open = if mutation == 0 { inherited } else { template.grow(1, fill: 100).body_cells() }
+    plain = mother.breed(father, seed, mutation)
+    child = mother.breed(father, seed, mutation, min_size)
+    expect drawing.every_top_up(plain.body_cells(), min_size, open, inherited)
+      .has(child.body_cells())
+    expect child == father.breed(mother, seed, mutation, min_size)
   }
 }

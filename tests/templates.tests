@@ -3,6 +3,7 @@
 import emblems { DifferentTemplates, Symmetry, Template }
 import random
 
+import ./fixtures { message_of }
 import ./models { random_drawing }
 
 test "a template is refused only if no body obeys it" {
@@ -45,4 +46,9 @@ test "templates differ if a color or a listed symmetry does, even with the same 
   expect Template.parse("#?")
     .grow(1)
     .breed(Template.parse("#a").grow(1), 1) fails DifferentTemplates {}
+}
+
+test "a drawing that has no body is told so in words" {
+  expect message_of(() => Template.parse("#.#"))
+    == "no connected body fits this template and its symmetries"
 }
