@@ -1,150 +1,26 @@
-import ./tests/fixtures { beetles, combs, fringes }
-import ./tests/models { model_distance, sample_drawings }
+// The tests of this module's calls are in tests/. Their models of a set and a roster need a seed's
+// tries one at a time, which no public call gives, so these helpers do.
 
-test "the members of a set are distinct, and as far apart as requested" {
-  min_distance = each(0, 1, 5, 12)
-  for seed, drawing in sample_drawings(60) {
-    members = drawing.parse().grow_set(6, min_distance, seed, patience: 20)
-    expect 1 <= members.size <= 6
-    for j, member in members {
-      expect drawing.allows(member.body_cells())
-      for earlier in members[..j] {
-        expect earlier != member and model_distance(earlier, member) >= min_distance
-        expect member.distance(earlier) == model_distance(earlier, member)
-      }
-    }
-  }
-}
+pub fn growing_rng(seed: Int) -> random.Rng { random.stream(seed, growing_stream) }
+pub fn breeding_rng(seed: Int) -> random.Rng { random.stream(seed, breeding_stream) }
 
-// Grows more tries than the set could need, and then picks its members out of them by position.
-fn model_set(
+pub fn next_grown(
   template: Template,
-  count: Size,
-  least: Size,
-  seed: Int,
   fill: Percent,
-  patience: Tries,
   min_size: Size,
-) -> List<Emblem> {
-  var rng = random.new(seed), members = List<Emblem>(), last_kept = 0
-  tries = List.filled_by(count * patience, _ => {
-    Emblem { body: bodies.grow(template.layout.value, fill, min_size, edit rng), template }
-  })
-
-  for at, candidate in tries {
-    is_far =
-      members.all(member => member != candidate and model_distance(member, candidate) >= least)
-    if is_far and at <= last_kept + patience {
-      members.push(candidate)
-      last_kept = at
-    }
-  }
-
-  members.first_items(count)
+  edit rng: random.Rng,
+) -> Emblem {
+  Emblem { body: bodies.grow(template.layout.value, fill, min_size, edit rng), template }
 }
 
-test "a set keeps each try that's far enough, and gives up only after patience misses in a row" {
-  (min_distance, fill, patience, min_size) =
-    (each(0, 3, 4), each(30, 80), each(1, 2, 5), each(0, 8))
-  template = combs(4)
-  for seed in 0..10 {
-    expect template.grow_set(8, min_distance, seed, fill, patience, min_size)
-      == model_set(template, 8, min_distance, seed, fill, patience, min_size)
-  }
-}
+pub fn next_bred(
+  mother: Emblem,
+  father: Emblem,
+  mutation: Percent,
+  edit rng: random.Rng,
+) -> Emblem {
+  require mother.template == father.template
 
-// Follows the rule on patience in NOTES.md, one try at a time.
-fn model_newcomers(
-  roster: Roster,
-  count: Size,
-  patience: Tries,
-  next_body: fn() -> Mask,
-) -> List<Emblem> {
-  held = roster.reserved + roster.members
-  var unmet = copy held, newcomers = List<Emblem>(), misses = 0
-  while newcomers.size < count and misses < patience {
-    tried = Emblem { body: next_body(), template: roster.template }
-    is_clear = (held + newcomers).all(other => {
-      other != tried and model_distance(other, tried) >= roster.min_distance
-    })
-
-    misses = if is_clear or unmet.has(tried) { 0 } else { misses + 1 }
-    unmet.retain(other => other != tried)
-    if is_clear { newcomers.push(tried) }
-  }
-
-  newcomers
-}
-
-test "a roster's patience starts again just when a try joins, or first meets one that's held" {
-  (min_distance, patience) = (each(0, 1, 2), each(1, 2, 3, 6))
-  template = combs(2)
-  (layout, mother, father) = (template.layout.value, template.grow(1, 0), template.grow(1, 100))
-
-  // Each reserved emblem is listed twice, and members leave, so that positions shift.
-  var roster = Roster.start(template, min_distance, [mother, mother, father, father])
-  for seed in 0..40 {
-    var growing = random.stream(seed, growing_stream)
-    grown = model_newcomers(roster, 3, patience, () => bodies.grow(layout, 50, 0, edit growing))
-    expect roster.grow(3, seed, patience: patience) == grown
-    if roster.members.first() is some(eldest) {
-      expect if seed % 16 == 5 { roster.retire(eldest) } else { roster.remove(eldest) }
-    }
-
-    var breeding = random.stream(seed, breeding_stream)
-    bred = model_newcomers(roster, 3, patience, () => {
-      bodies.breed(layout, mother.body, father.body, 5, 0, edit breeding)
-    })
-
-    expect roster.breed_litter(mother, father, 3, seed, patience: patience) == bred
-    if roster.members.last() is some(youngest) { expect roster.remove(youngest) }
-  }
-}
-
-test "a set starts with the emblem of its seed and fill" (seed: i128, fill: Percent) {
-  expect beetles().grow_set(3, 1, seed, fill, patience: 5)[0] == beetles().grow(seed, fill)
-}
-
-test "every member of a set has about the fill that was asked for" {
-  fill = each(10, 50, 85)
-  members = fringes().grow_set(5, min_distance: 1, seed: 1, fill: fill)
-  expect members.size == 5
-  for member in members {
-    teeth = member.body_cells().size - 400
-    expect (100 * teeth / 400 - fill).abs() <= 7
-  }
-}
-
-test "by default a set is half filled, and waits for 1000 misses" {
-  template = combs(5)
-  expect template.grow_set(2000, 1, seed: 1)
-    == template.grow_set(2000, 1, 1, fill: 50, patience: 1000)
-
-  // These seeds find a second member after exactly 999 and 1000 misses.
-  rare = Template.parse("?#?")
-  expect rare.grow_set(2, min_distance: 2, seed: 729, fill: 3).size == 2
-  expect rare.grow_set(2, min_distance: 2, seed: 2269, fill: 3).size == 1
-  expect rare.grow_set(2, min_distance: 2, seed: 2269, fill: 3, patience: 1001).size == 2
-}
-
-test "a set is full when there's plenty of room" {
-  expect beetles().grow_set(100, min_distance: 8, seed: 1).size == 100
-}
-
-test "a set comes back short when the template runs out" {
-  template = Template.parse("?#?")
-  expect [0, 1, 2, 3].map(distance => template.grow_set(9, distance, seed: 1).size) == [4, 4, 2, 1]
-  expect template.grow_set(0, min_distance: 1, seed: 1).is_empty()
-  expect template.grow_set(1 << 56, min_distance: 1 << 56, seed: 1).size == 1
-}
-
-test "asking for more, or trying longer, keeps the members that a set had" {
-  many = beetles().grow_set(40, min_distance: 12, seed: 7)
-  hasty = beetles().grow_set(40, min_distance: 12, seed: 7, patience: 1)
-  expect beetles().grow_set(5, min_distance: 12, seed: 7) == many[..5]
-  expect hasty.size < many.size and hasty == many[..hasty.size]
-}
-
-test "emblems of different templates have no distance" {
-  expect beetles().grow(1).distance(Template.parse("#").grow(1)) fails DifferentTemplates {}
+  body = bodies.breed(mother.template.layout.value, mother.body, father.body, mutation, 0, edit rng)
+  Emblem { body, template: mother.template }
 }

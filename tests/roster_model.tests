@@ -1,21 +1,17 @@
-// Runs a roster beside a slow model of it, which is written from the ticket.
+// Runs a roster beside two slow models: one of its calls, and one of its patience.
 
-import emblems { Clash, Emblem, Roster }
+import emblems { Clash, Emblem, Roster, Tries, breeding_rng, growing_rng, next_bred, next_grown }
 
 import ./fixtures { combs }
+import ./models { model_distance }
 
 data Model { min_distance: Int, reserved: List<Emblem>, members: List<Emblem> = [] }
-
-fn cells_apart(a: Emblem, b: Emblem) -> Int {
-  (ours, theirs) = (a.body_cells(), b.body_cells())
-  ours.count(cell => not theirs.has(cell)) + theirs.count(cell => not ours.has(cell))
-}
 
 fn Model.admit(edit self, emblem: Emblem) -> Clash? {
   var clashes = List<Clash>()
   for (is_reserved, list) in [(false, @members), (true, @reserved)] {
     for position, nearest in list {
-      distance = cells_apart(nearest, emblem)
+      distance = model_distance(nearest, emblem)
       if nearest == emblem or distance < @min_distance {
         clashes.push(Clash { nearest, distance, is_reserved, position })
       }
@@ -89,4 +85,50 @@ fn Model.follow(edit self, first_tries: [Emblem], newcomers: [Emblem]) {
 
   expect newcomers.size <= 2 and newcomers.first_items(kept.size) == kept
   for later in newcomers[kept.size..] { expect @admit(later) is none }
+}
+
+// Follows the rule on patience in README.md, one try at a time.
+fn model_newcomers(
+  roster: Roster,
+  count: Size,
+  patience: Tries,
+  next_try: fn() -> Emblem,
+) -> List<Emblem> {
+  held = roster.reserved + roster.members
+  var unmet = copy held, newcomers = List<Emblem>(), misses = 0
+  while newcomers.size < count and misses < patience {
+    tried = next_try()
+    is_clear = (held + newcomers).all(other => {
+      other != tried and model_distance(other, tried) >= roster.min_distance
+    })
+
+    misses = if is_clear or unmet.has(tried) { 0 } else { misses + 1 }
+    unmet.retain(other => other != tried)
+    if is_clear { newcomers.push(tried) }
+  }
+
+  newcomers
+}
+
+test "a roster's patience starts again just when a try joins, or first meets one that's held" {
+  (min_distance, patience) = (each(0, 1, 2), each(1, 2, 3, 6))
+  template = combs(2)
+  (mother, father) = (template.grow(1, 0), template.grow(1, 100))
+
+  // Each reserved emblem is listed twice, and members leave, so that positions shift.
+  var roster = Roster.start(template, min_distance, [mother, mother, father, father])
+  for seed in 0..40 {
+    var growing = growing_rng(seed)
+    grown = model_newcomers(roster, 3, patience, () => next_grown(template, 50, 0, edit growing))
+    expect roster.grow(3, seed, patience: patience) == grown
+    if roster.members.first() is some(eldest) {
+      expect if seed % 16 == 5 { roster.retire(eldest) } else { roster.remove(eldest) }
+    }
+
+    var breeding = breeding_rng(seed)
+    bred = model_newcomers(roster, 3, patience, () => next_bred(mother, father, 5, edit breeding))
+
+    expect roster.breed_litter(mother, father, 3, seed, patience: patience) == bred
+    if roster.members.last() is some(youngest) { expect roster.remove(youngest) }
+  }
 }
