@@ -16,7 +16,6 @@ fn confirm(is_met: Bool, expectation: Str) {
   Console.print(expectation)
 }
 
-// This is the owner's case 8.
 fn check_growing_again(template: Template) {
   var roster = Roster.start(template, 10)
   _ = roster.grow(3000, seed: 1)

@@ -13,7 +13,7 @@ fn added_cells(before: Emblem, after: Emblem) -> List<Cell> {
 
 fn keeps_all(before: Emblem, after: Emblem) -> Bool { added_cells(after, before).is_empty() }
 
-test "case 1: a bar is topped up as far as its template allows" (seed: i128) {
+test "a bar is topped up as far as its template allows" (seed: i128) {
   expect bars().grow(seed, fill: 0) == bar(1)
   for (min_size, length) in [(1, 1), (3, 3), (5, 5), (9, 5), (1 << 56, 5)] {
     expect bars().grow(seed, fill: 0, min_size: min_size) == bar(length)
@@ -22,7 +22,7 @@ test "case 1: a bar is topped up as far as its template allows" (seed: i128) {
   expect bars().grow(seed, fill: 100, min_size: 2) == bar(5)
 }
 
-test "case 2: large emblems are unchanged, and small ones keep their cells and stop at the size" {
+test "large emblems are unchanged, and small ones keep their cells and stop at the size" {
   template = squares(5)
   var unchanged = 0
   for seed in 1..=1000 {
@@ -38,18 +38,18 @@ test "case 2: large emblems are unchanged, and small ones keep their cells and s
   expect unchanged == 499
 }
 
-test "case 3: topped-up bodies vary in shape" {
+test "topped-up bodies vary in shape" {
   template = Template.parse("?????\n?????\n??#??\n?????\n?????")
   bodies = List.filled_by(100, i => template.grow(i + 1, fill: 0, min_size: 6).body_cells())
   expect bodies.all(cells => cells.size == 6)
   expect Set.of(bodies).size >= 30
 }
 
-test "case 4: a child takes cells that neither parent has, once theirs run out" {
+test "a child takes cells that neither parent has, once theirs run out" {
   for seed in 1..=100 { expect bar(1).breed(bar(2), seed, min_size: 4) == bar(4) }
 }
 
-test "case 5: a parent's cells come first" {
+test "a child is topped up with its parents' cells first" {
   template = Template.parse("???#???")
   mother = template.restore([Cell { x: 3, y: 0 }])
   father = template.restore(row(0, 4))
@@ -60,7 +60,7 @@ test "case 5: a parent's cells come first" {
   }
 }
 
-test "case 6: a set, a roster and a litter take a smallest size, and don't remember it" {
+test "a set, a roster and a litter take a smallest size, and don't remember it" {
   expect bars().grow_set(1, min_distance: 1, seed: 1, fill: 0, min_size: 3) == [bar(3)]
 
   var roster = Roster.start(bars(), min_distance: 1)

@@ -1,4 +1,4 @@
-// Tries rosters as a user would. The numbered cases are the owner's.
+// A roster's calls, by example.
 
 import emblems { Clash, DifferentTemplates, Emblem, Roster, StartError, Template }
 
@@ -29,7 +29,7 @@ fn strangers() -> List<Emblem> {
   ["#???", "#???a"].map(drawing => Template.parse(drawing).grow(1))
 }
 
-test "case 1: an emblem joins at the end, unless it clashes" {
+test "an emblem joins at the end, unless it clashes" {
   var roster = bar_roster(2, members: [1, 5])
   expect try_admit(edit roster, bar(2)) == with_member(1, distance: 1, position: 0)
   roster.admit(bar(3))
@@ -37,7 +37,7 @@ test "case 1: an emblem joins at the end, unless it clashes" {
   expect lengths(roster.members) == [1, 5, 3] and roster.reserved.is_empty()
 }
 
-test "case 2: reserved emblems may clash with each other, and win a tie with a member" {
+test "reserved emblems may clash with each other, and win a tie with a member" {
   expect lengths(bar_roster(2, reserved: [1, 2, 1]).reserved) == [1, 2, 1]
 
   var roster = bar_roster(2, reserved: [1], members: [3])
@@ -55,7 +55,7 @@ fn start_error(min_distance: Size, reserved: [Emblem], members: [Emblem]) -> Sta
   none
 }
 
-test "case 4: a start fails at the first member that's refused" {
+test "a start fails at the first member that's refused" {
   expect start_error(2, [], [bar(1), bar(4), bar(5)])
     == :member_clashes(2, with_member(4, distance: 1, position: 1))
   expect start_error(0, [], [bar(2), bar(2)])
@@ -63,7 +63,7 @@ test "case 4: a start fails at the first member that's refused" {
   expect start_error(2, [], [bar(1), bar(2)] + strangers()) is some(:member_clashes(1, _))
 }
 
-test "case 4: an emblem of another template can't start in a roster or be admitted" {
+test "an emblem of another template can't start in a roster or be admitted" {
   stranger = each(strangers())
   mixed = [bar(1), stranger, bar(1)]
   expect Roster.start(bars(), 2, reserved: mixed) fails :reserved_of_another_template(1)
@@ -105,7 +105,7 @@ test "removing or retiring what isn't a member says so, and changes nothing" {
   expect roster == bar_roster(2, reserved: [1], members: [3])
 }
 
-test "case 4: an emblem of another template can't be removed or retired" {
+test "an emblem of another template can't be removed or retired" {
   stranger = each(strangers())
   var roster = bar_roster(1, members: [1, 2, 3, 4, 5])
   expect roster.remove(stranger) fails DifferentTemplates {}
@@ -113,13 +113,13 @@ test "case 4: an emblem of another template can't be removed or retired" {
   expect roster == bar_roster(1, members: [1, 2, 3, 4, 5])
 }
 
-test "case 2: growing keeps clear of the reserved emblems" {
+test "growing keeps clear of the reserved emblems" {
   var roster = bar_roster(2, reserved: [1, 2])
   newcomers = roster.grow(3, seed: 1)
   expect lengths(newcomers) is [4 | 5] and roster.members == newcomers
 }
 
-test "case 3: growing fills a removed member's place, but not a retired one's" {
+test "growing fills a removed member's place, but not a retired one's" {
   var roster = bar_roster(2, members: [1, 3, 5])
   expect roster.grow(1, seed: 1).is_empty()
   expect roster.remove(bar(3))
@@ -132,7 +132,7 @@ test "case 3: growing fills a removed member's place, but not a retired one's" {
   expect roster == bar_roster(2, reserved: [3], members: [1, 5])
 }
 
-test "case 7: a second seed's emblems keep clear of the first's" {
+test "a second seed's emblems keep clear of the first's" {
   var roster = Roster.start(creatures(), 10)
   first = roster.grow(8, seed: 1)
   expect first.size == 8 and first == creatures().grow_set(8, 10, seed: 1)
@@ -197,7 +197,7 @@ test "growing ends, even with the largest numbers" {
   expect roster.grow(1 << 56, seed: 1).size == 1
 }
 
-test "case 5: a litter comes back short, and its mutation isn't raised" {
+test "a litter comes back short, and its mutation isn't raised" {
   var roster = bar_roster(1, members: [2, 5])
   litter = roster.breed_litter(bar(2), bar(5), 5, seed: 1, mutation: 0)
   expect lengths(litter).sorted() == [3, 4] and roster.members == [bar(2), bar(5)] + litter
@@ -207,7 +207,7 @@ test "case 5: a litter comes back short, and its mutation isn't raised" {
   expect empty.breed_litter(bar(3), bar(3), 5, seed: 1, mutation: 0) == [bar(3)]
 }
 
-test "case 6: a litter starts with its seed's child, and is the same however it's asked for" {
+test "a litter starts with its seed's child, and is the same however it's asked for" {
   (top, bottom) = (combs(5).restore(row(0, 5) + row(1, 5)), combs(5).restore(row(1, 5) + row(2, 5)))
   var roster = Roster.start(combs(5), 3), swapped = copy roster, in_parts = copy roster
   litter = roster.breed_litter(top, bottom, 4, seed: 7)
@@ -218,7 +218,7 @@ test "case 6: a litter starts with its seed's child, and is the same however it'
   expect in_parts.breed_litter(top, bottom, 3, seed: 7) == litter[1..]
 }
 
-test "case 4: a parent of another template is refused, even for a litter of 0" {
+test "a parent of another template is refused, even for a litter of 0" {
   stranger = each(strangers())
   (mother, father) = each((stranger, bar(3)), (bar(3), stranger), (stranger, stranger))
   var roster = bar_roster(1, members: [5])
