@@ -233,10 +233,20 @@ Two things limit those proofs:
 - `fill` and `mutation` give about the chances that they name, different seeds and tries vary, any body of a small template can be grown, and a child takes after both parents.
 - A set starts with its seed's own emblem, and asking for more keeps its earlier members.
 - A roster that holds nothing grows what `grow_set` does. A litter starts with what `breed` gives, and is the same whichever parent is first. Tries join in the order they're made.
-- Asking a roster again carries on, and one that's saved and loaded behaves the same. test/large_rosters.sh tries that with 3,000 and 4,000 members, and times a roster of 10,000 and the refusals of full ones.
+- Asking a roster again carries on, and one that's saved and loaded behaves the same. test/large_checks.sh tries that with 3,000 and 4,000 members, and times a roster of 10,000 and the refusals of full ones.
 - Exactly when a roster's count of misses starts again, and so how many tries a call makes.
 - The two whole programs on this page print what's shown, which test/readme.sh checks. tests/readme.tests repeats the main trials of small templates, repeated shapes and herds.
 - What a `StartError` names, and the words of a roster's refusals.
 - With no solid cell, the area that's chosen is the largest. Specks are dropped and not bridged to, and a bridge goes the long way if that adds fewer cells.
 - The reason that an error gives, and the row or cell that it names, are true of the input.
 - The order of `body_cells`, shading and the printed text.
+
+## Working on the package
+Run `stet prove --thorough` and then `stet test --thorough --scripts` before you land a change. NOTES.md lists the rules that a change has to keep.
+
+| Where | What belongs there |
+|-|-|
+| Beside a module, as in joining.tests | Tests of that module's private functions. helpers.tests has the helpers that they share. |
+| tests/ | Tests of the public calls, with a file for each topic. They share the templates in fixtures.stet and the slow models in models.tests. What a seed gives is pinned in seeds.tests. |
+| large_checks/ | A program of checks that pass or fail, for those that need a real clock or a very large input. |
+| test/ | Shell scripts, which `stet test --scripts` runs. They run large_checks/ and this page's programs, and import the package into a new project. |
