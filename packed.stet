@@ -36,13 +36,14 @@ internal fn Packed.of(mask: Mask) -> Packed {
   Packed { words }
 }
 
-// Counts the cells that are in just one of the masks.
+// Counts the cells that are in just one of the masks. Callers compare many with one other, and
+// going by that one's size keeps their loops quick.
 internal fn Packed.count_differences(self, other: Packed) -> Int {
   proved require @is_sized_like(other)
   claim result == @bits_apart(other) and result >= 0
 
   var total = 0
-  for at, word in @words { total += (word ^ other.words[at]).count_ones() }
+  for at, word in other.words { total += (@words[at] ^ word).count_ones() }
 
   total
 }
@@ -52,7 +53,7 @@ internal fn Packed.is_nearer_than(self, least: Size, other: Packed) -> Bool {
   proved require @is_sized_like(other)
   claim result == (@bits_apart(other) < least)
 
-  if @words.size <= few_words { return @count_differences(other) < least }
+  if other.words.size <= few_words { return @count_differences(other) < least }
 
   var total = 0
   for at, word in @words {
